@@ -1,6 +1,7 @@
 // The `fuse` command. It reads the arguments and the file, and prints what the other modules make.
 import cli
 import io
+import ./checker
 import ./parser
 import ./source
 
@@ -16,7 +17,7 @@ fn main() -> u8 {
   options = cli.read<Options>("fuse") catch e { return cli.report(e) }
   :check(file) = options.command
   text = io.read_text(file.path()) catch e { return io.report(2, "fuse: {e}") }
-  _ = parser.parse(text) catch mistake {
+  checker.check(parser.parse(text)) catch mistake {
     io.print_error(source.describe(mistake, "{file}", text))
     return 1
   }

@@ -12,6 +12,11 @@ pub data Function {
   body: Expr,
 }
 
+// The parameters' types, and then the result's.
+pub fn Function.signature(self) -> List<Type> {
+  @parameters.map(each => each.declared else panic("the parser requires a type")) + [@result]
+}
+
 // Only a lambda's parameter can go without a type.
 pub data Parameter { at: Size, name: Text, declared: Type? }
 
@@ -20,6 +25,8 @@ pub type Type =
   | list(Type)
   | tuple(List<Type>)  // `()` is the tuple of nothing.
   | function(parameters: List<Type>, result: Type)
+
+pub fn is_type_variable(name: Str) -> Bool { name.get(0) is some('a'..='z') }
 
 pub type Literal = number(Int) | time(Int) | truth(Bool) | text(Text)
 

@@ -1,0 +1,70 @@
+import ./parser
+
+// Returns the first mistake's message, after the word that it points at.
+fn verdict(text: Str) -> Text {
+  check(parser.parse(text)) catch e { return "{text[e.at..].cut(' ').0} {e.message}" }
+  "ok"
+}
+
+const library = `
+  fn map(xs: [a], f: fn(a) -> b) -> [b] {
+    match xs { [] => [], [x, ..rest] => [f(x), ..map(rest, f)] }
+  }
+  `
+
+fn in_show(body: Str) -> Text { verdict("{library}\nshow s \{ {body} }") }
+
+test "well-typed shows pass" {
+  expect in_show(
+    each(
+      `for t in map([1, 2], fn(n) { n * 1s }) { fire "a" on 1 at t }`,
+      `let ts: [Bool] = map(map([1s], fn(t) { t * 2 }), fn(t) { t / 1s == 2 })`,
+      `let later = fn(t) { t + 1s }; fire "a" on 0 at later(-1s % 2s)`,
+      `let x = 1; let x = "a"; let (y, [_, ..z]) = (x == "b", [[]])`,
+      `let apply = fn(f, _, _) { f(1) }; let m = map; if apply(fn(n) { n > 0 }, 0, "") {}`,
+    )
+  ) == "ok"
+}
+
+test "a wrong type is reported at the innermost expression" {
+  expect in_show(`fire "a" on 1 at 5`) == "5 expected Time, but found Int"
+  expect in_show(`let x = [1, true ]`) == "true expected Int, but found Bool"
+  expect in_show(`let x = if true { 1 } else { [] }`) == "[] expected Int, but found [_]"
+  expect in_show(`match 1 { "a" => () }`) == `"a" expected Int, but found Text`
+  expect in_show(`for x in 3 {}`) == "3 expected [_], but found Int"
+  expect in_show(`"a" on 1 at 1s`)
+    == "\"a\" expected (), but found Cue; write `fire` before a cue to fire it"
+  expect in_show(`let x: Int = if true { 1 }`) == "if this `if` needs an `else` to give a value"
+  expect in_show(`let f = fn(x) { x(x ) }`) == "x this would need a type that contains itself"
+}
+
+test "times and numbers don't mix by accident" {
+  expect in_show(`let x = 1s + 1`) == "+ `+` doesn't work on Time and Int"
+  expect in_show(`let x = 1s * 1s`) == "* `*` doesn't work on Time and Time"
+  expect in_show(`let x = 1 / 1s`) == "/ `/` doesn't work on Int and Time"
+  expect in_show(`let x = [1] == [1]`) == "== `==` doesn't work on [Int] and [Int]"
+  expect in_show(`let x = "a" < "b"`) == "< `<` doesn't work on Text and Text"
+  expect in_show(`let x = -true`) == "true `-` doesn't work on Bool"
+}
+
+test "calls and names are checked" {
+  expect in_show(`nope ()`) == "nope nothing is named `nope`"
+  expect in_show(`{ let x = 1 }; let y = x`) == "x nothing is named `x`"
+  expect in_show(`s ()`) == "s `s` is a show, which can't be called"
+  expect in_show(`map ([])`) == "map this takes 2 arguments, but is given 1"
+  expect in_show(`1 (2)`) == "1 expected a function, but found Int"
+  expect in_show(`let (x, x ) = (1, 2)`) == "x `x` is named twice"
+  expect verdict(`fn f() {} show f {}`) == "f `f` is defined twice"
+}
+
+test "a function can't assume anything about its type variables" {
+  expect verdict(`fn f(x: a, y: b) -> a { y }`) == "y expected a, but found b"
+  expect verdict(`fn f(x: a) -> Bool { x == x }`) == "== `==` doesn't work on a and a"
+  expect verdict(`fn f(x: a) { let y: a = x; let z: b = x }`) == "b there's no type named `b`"
+  expect verdict(`fn f(x: Shell ) {}`) == "Shell there's no type named `Shell`"
+}
+
+test "a very long chain of operators is refused, and doesn't overflow the stack" {
+  expect in_show("let x = 1" + " + 1".repeat(900)) == "ok"
+  expect in_show("let x = 1" + " + 1".repeat(5000)) == "s something in `s` is nested too deeply"
+}
