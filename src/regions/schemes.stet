@@ -1,0 +1,169 @@
+// What a function's callers have to know about its regions.
+//
+// A signature has a slot for the region of each list, tuple, cue and closure in it, and after each
+// closure's, one for the effect of calling it. Every call fills the slots afresh, even a recursive
+// one. A scheme only relates slots, so a signature has finitely many schemes.
+import ../syntax { Type, is_type_variable }
+import ./unifier { Content, Level, Node, Unifier }
+
+// Slots are numbered in the order that they're written. Where several are the same, the first
+// stands for them all.
+pub type Slot = Size
+
+// The scheme with empty lists is the most general.
+pub data Scheme {
+  same: List<(Slot, Slot)> = [],    // a slot, and the earlier one that it's the same as
+  latent: List<(Slot, Slot)> = [],  // a closure's effect, and something that it includes
+  touches: List<Slot> = [],         // what a call may read or allocate in
+  fills: List<Slot> = [],           // the regions that it may allocate in, which callers pass to it
+}
+
+// One use of a scheme. `types` has the parameters' types and then the result's.
+pub data Instance { types: List<Node>, slots: List<Node> }
+
+// Gives a signature's types their regions and effects.
+type Spreader {
+  level: Level,
+  is_call: Bool,
+  slots: List<Node> = [],
+  variables: Map<Text, Node> = Map(),
+}
+
+fn Spreader.region(edit self, edit unifier: Unifier, content: Content) -> Node {
+  region = unifier.fresh(:region(content), @level)
+  @slots.push(region)
+  region
+}
+
+fn Spreader.spread_all(edit self, edit unifier: Unifier, types: [Type]) -> List<Node> {
+  types.map(written => @spread(edit unifier, written))
+}
+
+fn Spreader.spread(edit self, edit unifier: Unifier, written: Type) -> Node {
+  match written {
+    :named(_, "Cue") => unifier.boxed(@region(edit unifier, :cues), [])
+
+    // A function can't look inside a value whose type is a variable, so there it's just a word.
+    :named(_, name) if @is_call and is_type_variable(name) => {
+      unknown = unifier.fresh(:unknown, @level)
+      @variables.get_or_insert(name, unknown)
+    }
+    :named(_, _) | :tuple([]) => unifier.fresh(:word, @level)
+    :list(item) => unifier.boxed(@region(edit unifier, :lists), [@spread(edit unifier, item)])
+    :tuple(parts) => unifier.boxed(@region(edit unifier, :tuples), @spread_all(edit unifier, parts))
+    :function(parameters, result) => {
+      region = @region(edit unifier, :closures)
+      effect = unifier.fresh(:effect, @level)
+      @slots.push(effect)
+      unifier.boxed(region, [effect] + @spread_all(edit unifier, parameters + [result]))
+    }
+  }
+}
+
+// Makes fresh regions and effects for a signature. At level 0 they're the function's own, and at
+// any other they're a call's.
+pub fn Scheme.instantiate(
+  self,
+  edit unifier: Unifier,
+  signature: [Type],
+  level: Level,
+) -> Instance {
+  var spreader = Spreader { level, is_call: level > 0 }
+  types = spreader.spread_all(edit unifier, signature)
+  slots = spreader.slots
+  for (slot, earlier) in @same { unifier.unify(slots[earlier], slots[slot]) }
+  for (effect, part) in @latent { unifier.include(slots[effect], slots[part]) }
+  Instance { types, slots }
+}
+
+// Reads a function's scheme from its slots, once its body has been unified with them. `touched`
+// and `filled` have what the body touches and allocates in.
+pub fn generalize(edit unifier: Unifier, slots: [Node], touched: [Node], filled: [Node]) -> Scheme {
+  house_captured_regions(edit unifier, slots)
+  var scheme = Scheme {}, slot_of = Map<Node, Slot>()
+  for slot, node in slots {
+    first = slot_of.get_or_insert(unifier.root(node), slot)
+    if first != slot { scheme.same.push((slot, first)) }
+  }
+
+  for node, slot in slot_of {
+    if unifier.kind_of(node) is not :effect { continue }
+    for part in slots_reached(edit unifier, [node], slot_of) {
+      if part != slot { scheme.latent.push((slot, part)) }
+    }
+  }
+
+  scheme.touches = slots_reached(edit unifier, touched, slot_of)
+  scheme.fills = slots_reached(edit unifier, filled, slot_of)
+  scheme
+}
+
+// A closure can hold on to a region that has no slot, such as that of a list which it captured.
+// Such a region is merged with the closure's own. Giving it a new slot would free it no sooner in
+// most cases, and a recursive function could then need more slots on every pass.
+fn house_captured_regions(edit unifier: Unifier, slots: [Node]) {
+  var captured = List<(Node, Node)>()
+  has_slot = Set.of(slots.map(node => unifier.root(node)))
+  unifier.start_search()
+  for slot, effect in slots {
+    if unifier.kind_of(effect) is not :effect { continue }
+    for node in unifier.explore(effect, 0) {
+      if unifier.kind_of(node) is :region(_) and not has_slot.has(node) {
+        captured.push((slots[slot - 1], node))
+      }
+    }
+  }
+
+  for (home, region) in captured { unifier.unify(home, region) }
+}
+
+fn slots_reached(edit unifier: Unifier, starts: [Node], slot_of: Map<Node, Slot>) -> List<Slot> {
+  unifier.start_search()
+  starts.flat_map(start => unifier.explore(start, 0)).filter_map(node => slot_of.get(node)).sorted()
+}
+
+// Writes signatures with their regions, numbering the slots as a Spreader does.
+type Writer { scheme: read Scheme, names: List<Text> = [] }
+
+fn Writer.next_slot(edit self, letter: Str) -> Slot {
+  slot = @scheme.same.first_where(pair => pair.0 == @names.size)?.1 else @names.size
+  @names.push("{letter}{slot + 1}")
+  slot
+}
+
+fn Writer.types(edit self, types: [Type]) -> List<Text> {
+  types.map(written => @type_text(written))
+}
+
+fn Writer.type_text(edit self, written: Type) -> Text {
+  if written is :tuple([]) { return "()" }
+  if written is :named(_, name) and name != "Cue" { return name }
+  region = @next_slot("p") + 1
+  match written {
+    :named(_, name) => "{name}@p{region}"
+    :list(item) => "[{@type_text(item)}]@p{region}"
+    :tuple(parts) => "({@types(parts).join(", ")})@p{region}"
+    :function(parameters, result) => {
+      effect = @next_slot("e") + 1
+      "(fn({@types(parameters).join(", ")}) -e{effect}-> {@type_text(result)})@p{region}"
+    }
+  }
+}
+
+// Describes a function, as in "fn rest([a]@p1) -> [a]@p1 touches {p1}". The regions that it's
+// passed go in angle brackets after its name.
+pub fn Scheme.describe(self, name: Str, signature: [Type]) -> Text {
+  var writer = Writer { scheme: self }
+  var types = writer.types(signature)
+  result = types.pop() else panic("a signature has a result")
+  passed = if @fills.is_empty() { "" } else { "<{named(@fills, writer.names)}>" }
+  var text =
+    "fn {name}{passed}({types.join(", ")}) -> {result} touches \{{named(@touches, writer.names)}}"
+  for pairs in @latent.chunks_by(pair => pair.0) {
+    text.add(", {writer.names[pairs[0].0]} has \{{named(pairs.map(pair => pair.1), writer.names)}}")
+  }
+
+  text
+}
+
+fn named(slots: [Slot], names: [Text]) -> Text { slots.map(slot => names[slot]).join(", ") }
