@@ -1,0 +1,282 @@
+// Infers a region for every list, tuple, cue and closure, after Tofte and Talpin.
+//
+// Values that can flow to the same place are unified into one region. Each step touches the regions
+// that it reads or allocates in, and a call touches all that its callee may. A region that a body's
+// caller can't reach is the body's own, and has to exist from its first touch to its last.
+import graph
+import ../steps { Block, Function, Layout, Program, Step, StepId }
+import ./schemes { Scheme }
+import ./unifier { Content, Level, Node, Unifier }
+
+pub type Region = Node
+
+// A region that a function makes for itself, and the steps that touch it first and last.
+pub data Span {
+  region: Region,
+  content: Content,
+  first: StepId,
+  last: StepId,
+  first_filler: StepId,
+}
+
+// What's inferred about one function.
+pub data Regions {
+  scheme: Scheme,
+  passed: List<Region>,  // the regions in `scheme.fills`
+  spans: List<Span>,
+
+  // The regions that each step needs a handle for. A build has the one that it allocates in, a call
+  // has those that it passes, and a lambda has its closure's and then those that it captures.
+  handles: SideTable<StepId, List<Region>>,
+}
+
+// Functions that call each other start from the most general schemes, and are inferred again
+// until none changes. A scheme only gets stricter, and there are finitely many, so that ends.
+pub fn infer(program: Program) -> List<Regions> {
+  calls = graph.Graph.of(program.functions, (edit edges, function) => {
+    for step in function.steps {
+      if step.op is :call(callee) { edges.add(callee) }
+    }
+  })
+
+  (callers, groups) = (calls.reversed(), calls.strongly_connected_components())
+  var all = program.functions.map(_ => Regions {
+    scheme: Scheme {},
+    passed: [],
+    spans: [],
+    handles: SideTable.new(),
+  })
+
+  var is_due = List.filled(all.size, true), due = Deque<u32>()
+  for group in 0..groups.count {
+    for member in groups.members(group) { due.push_back(member) }
+    while due.pop_front() is some(index) {
+      is_due[index] = false
+      regions = infer_function(program, all, index)
+      has_changed = regions.scheme != all[index].scheme
+      all[index] = regions
+      for caller in callers.successors(index) {
+        if has_changed and not is_due[caller] {
+          is_due[caller] = true
+          due.push_back(caller)
+        }
+      }
+    }
+  }
+
+  all
+}
+
+type Inference {
+  program: read Program,
+  known: [Regions],
+  function: read Function,
+  unifier: Unifier,
+  word: Node,
+  types: SideTable<StepId, Node>,
+  handles: SideTable<StepId, List<Region>>,
+  level: Level = 1,
+  touches: List<(StepId, Node)> = [],  // those of the bodies that haven't ended, in order
+  lifetimes: List<(Region, StepId, StepId)> = [],
+  lambda_levels: List<(StepId, Level)> = [],  // each lambda, and the level of its body
+}
+
+fn infer_function(program: Program, known: [Regions], index: Size) -> Regions {
+  (function, assumed) = (program.functions[index], known[index].scheme)
+  var unifier = Unifier.new()
+  own = assumed.instantiate(edit unifier, function.signature, 0)
+  word = unifier.fresh(:word, 0)
+  var inference = Inference {
+    program,
+    known,
+    function,
+    unifier,
+    word,
+    types: SideTable.filled(function.steps, word),
+    handles: SideTable.filled(function.steps, List<Region>()),
+  }
+
+  // Keeping what was assumed is what makes each scheme at least as strict as the one before.
+  touched = inference.body(function.body, own.types) + assumed.touches.map(slot => own.slots[slot])
+  filled = inference.handles.items.flat_map(regions => regions)
+    + assumed.fills.map(slot => own.slots[slot])
+  scheme = schemes.generalize(edit inference.unifier, own.slots, touched, filled)
+  passed = scheme.fills.map(slot => inference.unifier.root(own.slots[slot]))
+  inference.settle_handles()
+  spans = inference.spans()
+  Regions { scheme, passed, spans, handles: inference.handles }
+}
+
+// Infers a function's or a lambda's body, given its parameters' types and its result's. Returns the
+// effect that its caller sees.
+fn Inference.body(edit self, block: Block, signature: [Node]) -> List<Node> {
+  start = @touches.size
+  @unifier.unify(@block(block, signature), signature[block.parameters.size])
+  touches = @touches.split_off(start)
+
+  var visible = List<Node>(), first_touch = Map<Region, StepId>()
+  @unifier.start_search()
+  for (step, touched) in touches {
+    for node in @unifier.explore(touched, @level) {
+      if @unifier.level_of(node) < @level { visible.push(node) } else { first_touch[node] = step }
+    }
+  }
+
+  @unifier.start_search()
+  for (step, touched) in reverse touches {
+    for node in @unifier.explore(touched, @level) {
+      if first_touch.get(node) is some(first) { @lifetimes.push((node, first, step)) }
+    }
+  }
+
+  visible
+}
+
+// Returns the type of a block's result.
+fn Inference.block(edit self, block: Block, parameter_types: [Node]) -> Node {
+  for index, parameter in block.parameters { @types[parameter] = parameter_types[index] }
+  function = @function
+  for id in block.steps {
+    value_type = @step(id, function.steps[id])
+    @types[id] = value_type
+  }
+
+  @types[block.result]
+}
+
+fn Inference.unknowns(edit self, count: Size) -> List<Node> {
+  List.filled_by(count, _ => @unifier.fresh(:unknown, @level))
+}
+
+// Makes the type of a value in a new region, which the step touches. Returns it and the region.
+fn Inference.touch_boxed(edit self, id: StepId, content: Content, parts: [Node]) -> (Node, Region) {
+  region = @unifier.fresh(:region(content), @level)
+  @touches.push((id, region))
+  (@unifier.boxed(region, parts), region)
+}
+
+// Returns the type of a value that the step reads or builds, its region, and its words' types.
+fn Inference.touch_layout(edit self, id: StepId, layout: Layout) -> (Node, Region, List<Node>) {
+  (content, parts): (Content, List<Node>) = match layout {
+    :cell => (:lists, @unknowns(1))
+    :cue => (:cues, [])
+    :tuple(count) => (:tuples, @unknowns(count))
+  }
+
+  (whole, region) = @touch_boxed(id, content, parts)
+  match layout {
+    :cell => (whole, region, [parts[0], whole])
+    :cue => (whole, region, List.filled(3, @word))
+    :tuple(_) => (whole, region, parts)
+  }
+}
+
+// Returns the type of a closure that the step makes or calls, its region and its effect.
+fn Inference.touch_closure(edit self, id: StepId, signature: [Node]) -> (Node, Region, Node) {
+  effect = @unifier.fresh(:effect, @level)
+  @touches.push((id, effect))
+  (closure, region) = @touch_boxed(id, :closures, [effect] + signature)
+  (closure, region, effect)
+}
+
+fn Inference.unify_inputs(edit self, step: Step, types: [Node]) {
+  for index, input in step.inputs { @unifier.unify(@types[input], types[index]) }
+}
+
+// Returns the type of a step's value.
+fn Inference.step(edit self, id: StepId, step: Step) -> Node {
+  match step.op {
+    :parameter | :constant(_) | :arithmetic(_) | :test(_, _) => @word
+    :empty_list => @unknowns(1)[0]  // It's stored nowhere, so it fits any list's region.
+    :build(layout) => {
+      (whole, region, words) = @touch_layout(id, layout)
+      @unify_inputs(step, words)
+      @handles[id] = [region]
+      whole
+    }
+    :load(layout, index) => {
+      (whole, _, words) = @touch_layout(id, layout)
+      @unify_inputs(step, [whole])
+      words[index]
+    }
+    :fire => {
+      @unify_inputs(step, [@touch_layout(id, :cue).0])
+      @word
+    }
+    :call(callee) => {
+      scheme = @known[callee].scheme
+      instance = scheme.instantiate(edit @unifier, @program.functions[callee].signature, @level)
+      @unify_inputs(step, instance.types)
+      for slot in scheme.touches { @touches.push((id, instance.slots[slot])) }
+      @handles[id] = scheme.fills.map(slot => instance.slots[slot])
+      instance.types[step.inputs.size]
+    }
+    :apply => {
+      signature = @unknowns(step.inputs.size)
+      @unify_inputs(step, [@touch_closure(id, signature).0] + signature)
+      signature[signature.size - 1]
+    }
+    :lambda => @lambda(id, step.blocks[0])
+    :choose => {
+      result = @unknowns(1)[0]
+      for block in step.blocks { @unifier.unify(result, @block(block, [])) }
+      result
+    }
+    :count => {
+      _ = @block(step.blocks[0], [@word])
+      @word
+    }
+    :walk => {
+      item = @unknowns(1)
+      _ = @block(step.blocks[0], item)
+      @unify_inputs(step, [@touch_boxed(id, :lists, item).0])
+      @word
+    }
+  }
+}
+
+// Making a closure touches all that calling it would, since it captures handles for those regions.
+fn Inference.lambda(edit self, id: StepId, block: Block) -> Node {
+  signature = @unknowns(block.parameters.size + 1)
+  @level += 1
+  visible = @body(block, signature)
+  @lambda_levels.push((id, @level))
+  @level -= 1
+
+  (closure, region, effect) = @touch_closure(id, signature)
+  for node in visible { @unifier.include(effect, node) }
+  @handles[id] = [region]
+  closure
+}
+
+// Names each region by its root, now that nothing more will be unified, and gives each lambda the
+// handles that its body needs from outside.
+fn Inference.settle_handles(edit self) {
+  for edit regions in @handles.items {
+    for edit region in regions { region = @unifier.root(region) }
+  }
+
+  for (id, level) in @lambda_levels {
+    start = @function.steps[id].blocks[0].start
+    needed = Set.of(@handles.items[Int(start)..Int(id)].flat_map(regions => regions))
+    for region in needed {
+      if @unifier.level_of(region) < level { @handles[id].push(region) }
+    }
+  }
+}
+
+// A region that nothing allocates in, such as that of a list which is always empty, needs no arena.
+fn Inference.spans(edit self) -> List<Span> {
+  var first_filler = Map<Region, StepId>(), spans = List<Span>()
+  for index, regions in @handles.items {
+    for region in regions { _ = first_filler.get_or_insert(region, StepId(index)) }
+  }
+
+  for (region, first, last) in @lifetimes {
+    if first_filler.get(region) is some(filler) and @unifier.kind_of(region) is :region(content) {
+      spans.push(Span { region, content, first, last, first_filler: filler })
+    }
+  }
+
+  spans.sorted_by(span => span.first_filler)
+}
