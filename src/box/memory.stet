@@ -1,0 +1,157 @@
+// The firing box's memory: a stack of arenas, and a stack of call frames.
+//
+// An address names a slot in the arena stack and an offset. Each arena in a slot takes offsets that
+// start where the last one's ended, so no address is ever used twice. The bounds check on a read
+// therefore also tells, with no false answers, whether the value's arena has gone.
+import ./meter { Meter, Words }
+
+pub const word_bytes = 8
+
+// The largest box has 4 GiB, so that an address fits in a word.
+pub const max_words = 1 << 29
+const slot_offsets = 1 << 34
+
+// A slot that's past this might run out of offsets, so it's never used again.
+const last_base = slot_offsets - max_words
+
+// An arena starts with the slot of the arena below it, and the account of its region.
+pub const arena_header_words = 2
+
+// The box has no room for what was asked.
+pub data Full {}
+
+// A slot has no words unless an arena is open in it.
+data Slot { base: Size = 0, account: Size = 0, words: List<Int> = [] }
+
+// The meter's first accounts are for regions, and the rest for frames. Slot 0 is never used, so
+// that 0 isn't an address.
+pub type Memory {
+  pub readonly meter: Meter,
+  pub readonly region_count: Size,
+  pub readonly stack: List<Int> = [],
+  slots: List<Slot> = [Slot {}],
+  top: Size = 0,
+}
+  // The meter counts exactly the words that are stored, and charges each arena's to its region.
+  claim @meter.total == @stack.size + @slots.sum(slot => slot.words.size)
+  claim @region_count <= @meter.size() and @meter.limit <= max_words
+  claim every region in 0..@region_count {
+    @meter.held(region)
+      == @slots.sum(slot => if slot.account == region { slot.words.size } else { 0 })
+  }
+  claim every slot in @slots { slot.words.is_empty() or slot.base <= last_base }
+
+  // No step of a run can slip past the peak, or bring back an address that has gone.
+  claim every method {
+    @meter.peak == max(old @meter.peak, @meter.total) and @meter.limit == old @meter.limit
+  }
+  claim every method {
+    every address: Size {
+      if (old self).is_gone(address) { @is_gone(address) }
+    }
+  }
+
+  // Only a pop gives memory back, or changes a stored word.
+  claim every method except [pop_arena, pop_frame] { @meter.total >= old @meter.total }
+  claim every method except [pop_arena] {
+    every address: Size {
+      if (old self).word_at(address) is some(word) { @word_at(address) == word }
+    }
+  }
+
+pub fn Memory.new(region_count: Size, frame_kinds: Size, limit: Words) -> Memory {
+  require limit <= max_words
+  claim result.meter.limit == limit and result.meter.peak == 0
+
+  Memory { meter: Meter.new(region_count + frame_kinds, limit), region_count }
+}
+
+// Whether an address belongs to an arena that has been popped.
+spec fn Memory.is_gone(self, address: Int) -> Bool {
+  @slots.get(address / slot_offsets) is some(slot) and address % slot_offsets < slot.base
+}
+
+// Returns the word at an address, if it's in an arena that's still open.
+pub inline fn Memory.word_at(self, address: Int) -> Int? {
+  claim if address >= 0 and @is_gone(address) { result is none }
+
+  if address < 0 { return none }
+  slot = try @slots.get(address / slot_offsets)
+  slot.words.get(address % slot_offsets - slot.base)
+}
+
+pub inline fn Memory.read(self, address: Int) -> Int {
+  claim @word_at(address) == result
+
+  @word_at(address) else panic("a value was read after its arena had gone")
+}
+
+// Opens an arena for a region, and returns its handle, which is the address of its header.
+pub fn Memory.push_arena(edit self, region: Size) -> Int {
+  require region < @region_count
+  claim fails == (old @meter.total + arena_header_words > @meter.limit)
+
+  var index = @top + 1
+  while index < @slots.size and @slots[index].base > last_base { index += 1 }
+  if index == @slots.size { @slots.push(Slot {}) }
+  if not @slots[index].words.is_empty() { panic("an arena is open above the top one") }
+  if not @meter.add(region, arena_header_words) { fail Full {} }
+  edit slot = @slots[index]
+  slot.account = region
+  slot.words.push(@top)
+  slot.words.push(region)
+  @top = index
+  index * slot_offsets + slot.base
+}
+
+// A slot keeps a small buffer for its next arena, and gives a large one back to the host.
+const kept_words = 64
+
+// Frees the newest arena.
+pub fn Memory.pop_arena(edit self) {
+  claim every address: Size {
+    if (old self).word_at(address) is some(word) {
+      if address / slot_offsets == old @top { @is_gone(address) } else { @word_at(address) == word }
+    }
+  }
+
+  edit slot = @slots[@top]
+  below = slot.words.first() else panic("no arena is open")
+  @meter.release(slot.account, slot.words.size)
+  slot.base += slot.words.size
+  if slot.words.size > kept_words { slot.words = [] } else { slot.words.clear() }
+  @top = below
+}
+
+// Stores words at the end of an arena, which needn't be the newest, and returns their address.
+pub inline fn Memory.allocate(edit self, handle: Int, words: [Int]) -> Int {
+  claim fails == (old @meter.total + words.size > @meter.limit)
+  claim if succeeds { (old self).word_at(handle) is not none }
+  claim if succeeds {
+    every index in 0..words.size { @word_at(result + index) == words[index] }
+  }
+
+  if @word_at(handle) is none { panic("a value was stored after its arena had gone") }
+  edit slot = @slots[handle / slot_offsets]
+  if not @meter.add(slot.account, words.size) { fail Full {} }
+  address = handle / slot_offsets * slot_offsets + slot.base + slot.words.size
+  slot.words.extend(words)
+  address
+}
+
+// Adds a frame of zeros to the stack.
+pub inline fn Memory.push_frame(edit self, kind: Size, size: Words) {
+  claim fails == (old @meter.total + size > @meter.limit)
+
+  if not @meter.add(@region_count + kind, size) { fail Full {} }
+  @stack.grow_by(size, 0)
+}
+
+pub inline fn Memory.pop_frame(edit self, kind: Size, size: Words) {
+  require size <= @stack.size
+
+  @meter.release(@region_count + kind, size)
+  @stack.truncate(@stack.size - size)
+}
+
+pub inline fn Memory.set(edit self, index: Int, word: Int) { @stack[index] = word }
