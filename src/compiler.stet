@@ -1,0 +1,15 @@
+// The passes, in order.
+import ./box/code { Code }
+import ./checker
+import ./emitter
+import ./lower
+import ./parser
+import ./regions/inference
+
+// Fails with the first mistake in the text.
+pub fn compile(text: Str) -> Code {
+  written = parser.parse(text)
+  checker.check(written)
+  program = lower.lower(written)
+  emitter.emit(program, inference.infer(program))
+}

@@ -1,0 +1,31 @@
+import ./compiler
+
+fn instructions(text: Str) -> List<Instruction> { compiler.compile(text).instructions }
+
+test "a function is handed its result's region after its arguments" {
+  expect instructions(`fn one(n: Int) -> [Int] { [n] } show s { let x = one(7) }`) == [
+    :constant(4, 0),
+    :build(5, 3, [2, 4]),
+    :leave(5, 0),
+    :constant(2, 7),
+    :push_arena(3, 0),
+    :call(4, :routine(0), [2, 3]),
+    :pop_arena,
+    :constant(3, 0),
+    :leave(3, 1),
+  ]
+}
+
+test "a last call gives up the frame, unless it needs one of the frame's arenas" {
+  expect instructions(`fn f(c: Cue) { let d = "a" on 1 at 0s; if d.time > 0s { fire d; f(c) } }`)
+    .any(each => each is :tail_call(_, _, _))
+  expect not instructions(`fn f(c: Cue) { fire c; f("a" on 1 at 0s) }`)
+    .any(each => each is :tail_call(_, _, _))
+}
+
+test "registers are used again, so a long show has a small frame" {
+  lines = `let c = "a" on 1 + 2 at 0s; for i in 0..2 { if i == 0 { fire c } };`
+  (short, long) =
+    (compiler.compile("show s \{{lines}}"), compiler.compile("show s \{{lines.repeat(50)}}"))
+  expect long.routines[0].frame_words == short.routines[0].frame_words
+}
