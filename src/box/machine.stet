@@ -1,0 +1,180 @@
+// Runs a compiled show on the simulated box.
+import ../source { Mistake }
+import ../syntax { Operator }
+import ./code { Callee, Code, Register, frame_header_words }
+import ./memory { Memory }
+import ./meter { Meter, Words }
+
+// `effect` is an index into the code's texts, and `time` is in milliseconds.
+pub data Firing { time: Int, channel: Int, effect: Size }
+
+pub type Outcome = finished(schedule: List<Firing>) | out_of_memory(at: Size) | faulted(Mistake)
+
+// The meter has an account for each of the code's regions, and then for each routine's frames.
+pub data Rehearsal { outcome: Outcome, meter: Meter }
+
+table Fault        | message: Str {
+  overflow         | "this number doesn't fit in 64 bits"
+  division_by_zero | "this divides by zero"
+  no_match         | "no pattern here matches the value"
+  negative_time    | "this fires a cue before the show starts"
+  negative_channel | "this fires a cue on a channel below 0"
+}
+
+type Machine {
+  memory: Memory,
+  next: Int = 0,  // the next instruction
+  base: Int = 0,  // where the current frame starts
+  fired: List<Firing> = [],
+  gathered: List<Int> = [],  // the words that an instruction is about to store
+}
+
+// Where a show's own frame returns to.
+const end_of_show = -1
+
+// Runs the show that's the given routine, on an empty box with room for `limit` words.
+pub fn rehearse(program: Code, show: Size, limit: Words) -> Rehearsal {
+  require limit <= memory.max_words
+
+  var machine = Machine { memory: Memory.new(program.regions.size, program.routines.size, limit) }
+  machine.run(program, show) catch e {
+    at = if machine.memory.meter.peak == 0 {
+      program.routines[show].at
+    } else {
+      program.places[machine.next - 1]
+    }
+
+    outcome: Outcome = match e {
+      memory.Full(_) => :out_of_memory(at)
+      Fault(fault) => :faulted(Mistake { at, message: fault.message })
+    }
+
+    return Rehearsal { outcome, meter: machine.memory.meter }
+  }
+
+  // The sort is stable, so cues with the same time stay in the order that they were fired.
+  machine.fired.sort_by_int(firing => firing.time)
+  Rehearsal { outcome: :finished(machine.fired), meter: machine.memory.meter }
+}
+
+inline fn Machine.get(self, register: Register) -> Int { @memory.stack[@base + register] }
+
+inline fn Machine.set(edit self, register: Register, word: Int) {
+  @memory.set(@base + register, word)
+}
+
+inline fn Machine.gather(edit self, registers: [Register]) {
+  @gathered.clear()
+  for register in registers { @gathered.push(@get(register)) }
+}
+
+fn Machine.run(edit self, program: Code, show: Size) {
+  @enter(program, show, end_of_show, 0)
+  while @next != end_of_show {
+    @next += 1
+    match program.instructions[@next - 1] {
+      :constant(target, word) => @set(target, word)
+      :move(target, from) => @set(target, @get(from))
+      :arithmetic(target, operator, a, b) => @set(target, calculate(operator, @get(a), @get(b)))
+      :increment(counter) => @set(counter, @get(counter) + 1)
+      :push_arena(target, region) => @set(target, @memory.push_arena(region))
+      :pop_arena => @memory.pop_arena()
+      :build(target, handle, words) => {
+        @gather(words)
+        @set(target, @memory.allocate(@get(handle), @gathered))
+      }
+      :closure(target, handle, routine, captured) => {
+        @gather(captured)
+        @gathered.insert(0, routine)
+        @set(target, @memory.allocate(@get(handle), @gathered))
+      }
+      :load(target, address, index) => @set(target, @memory.read(@get(address) + index))
+      :fire(cue) => @fire(@get(cue))
+      :jump(label) => @next = label
+      :jump_if_zero(value, label) => if @get(value) == 0 { @next = label }
+      :jump_unless_zero(value, label) => if @get(value) != 0 { @next = label }
+      :jump_if_less(a, b, label) => if @get(a) < @get(b) { @next = label }
+      :call(_, callee, arguments) => {
+        routine = @gather_call(program, callee, arguments)
+        @enter(program, routine, @next, @base)
+      }
+      :tail_call(callee, arguments, caller) => {
+        routine = @gather_call(program, callee, arguments)
+        (return_to, caller_base) = @pop_frame(caller)
+        @enter(program, routine, return_to, caller_base)
+      }
+      :leave(result, routine) => {
+        word = @get(result)
+        (return_to, caller_base) = @pop_frame(routine)
+        (@next, @base) = (return_to, caller_base)
+        if return_to == end_of_show { return }
+        :call(target, _, _) =
+          program.instructions[return_to - 1] else panic("only a call is returned to")
+        @set(target, word)
+      }
+      :no_match => fail Fault.no_match
+    }
+  }
+}
+
+// Gathers what a callee's frame starts with, and returns its routine.
+inline fn Machine.gather_call(
+  edit self,
+  program: Code,
+  callee: Callee,
+  arguments: [Register],
+) -> Size {
+  @gather(arguments)
+  match callee {
+    :routine(routine) => routine
+    :closure(register) => {
+      address = @get(register)
+      routine = @memory.read(address)
+      for index in 1..=program.routines[routine].captured_words {
+        @gathered.push(@memory.read(address + index))
+      }
+
+      routine
+    }
+  }
+}
+
+inline fn Machine.enter(edit self, program: Code, routine: Size, return_to: Int, caller_base: Int) {
+  base = @memory.stack.size
+  @memory.push_frame(routine, program.routines[routine].frame_words)
+  @memory.set(base, return_to)
+  @memory.set(base + 1, caller_base)
+  for index, word in @gathered { @memory.set(base + frame_header_words + index, word) }
+  (@next, @base) = (program.routines[routine].entry, base)
+}
+
+// Returns the frame's header.
+inline fn Machine.pop_frame(edit self, routine: Size) -> (Int, Int) {
+  header = (@get(0), @get(1))
+  @memory.pop_frame(routine, @memory.stack.size - @base)
+  header
+}
+
+fn Machine.fire(edit self, cue: Int) {
+  (effect, channel, time) = (@memory.read(cue), @memory.read(cue + 1), @memory.read(cue + 2))
+  if time < 0 { fail Fault.negative_time }
+  if channel < 0 { fail Fault.negative_channel }
+  @fired.push(Firing { time, channel, effect })
+}
+
+inline fn calculate(operator: Operator, a: Int, b: Int) -> Int {
+  match operator {
+    :add => a.checked_add(b) else fail Fault.overflow
+    :subtract => a.checked_sub(b) else fail Fault.overflow
+    :multiply => a.checked_mul(b) else fail Fault.overflow
+    :divide | :remainder if b == 0 => fail Fault.division_by_zero
+    :divide => a.checked_div(b) else fail Fault.overflow
+    :remainder => if b == -1 { 0 } else { a % b }  // The quotient might not fit, but this does.
+    :equal => Int(a == b)
+    :unequal => Int(a != b)
+    :less => Int(a < b)
+    :at_most => Int(a <= b)
+    :greater => Int(a > b)
+    :at_least => Int(a >= b)
+  }
+}

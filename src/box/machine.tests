@@ -1,0 +1,122 @@
+import ../compiler
+import ../plain
+
+fn last_show(program: Code) -> Size {
+  program.routines.find_last_where(routine => routine.kind is :show) else panic("there's no show")
+}
+
+// Runs the last show in a text, and checks it against the plain interpreter and the rules about
+// memory. Returns how many cues it fired, or what stopped it.
+fn checked_run(text: Str) -> Text {
+  program = compiler.compile(text)
+  show = last_show(program)
+  run = rehearse(program, show, memory.max_words)
+  expected = plain.schedule_of(text) catch mistake {
+    expect run.outcome == :faulted(mistake)
+    return mistake.message
+  }
+
+  :finished(schedule) = run.outcome else panic("the box stopped: {run.outcome}")
+  expect schedule.map(cue => (cue.time, cue.channel, program.texts[cue.effect])) == expected
+
+  // Everything was given back, and the peak is the very smallest box that the show fits in.
+  expect run.meter.total == 0
+  expect rehearse(program, show, run.meter.peak).outcome == run.outcome
+  expect rehearse(program, show, run.meter.peak - 1).outcome is :out_of_memory(_)
+  "{schedule.size} cues"
+}
+
+fn peak_words(text: Str) -> Int {
+  program = compiler.compile(text)
+  run = rehearse(program, last_show(program), memory.max_words)
+  expect run.outcome is :finished(_)
+  run.meter.peak
+}
+
+const lists = `
+  fn upto(n: Int) -> [Int] { if n == 0 { [] } else { [n, ..upto(n - 1)] } }
+  fn sum(xs: [Int]) -> Int { match xs { [] => 0, [x, ..rest] => x + sum(rest) } }
+  fn map(xs: [a], f: fn(a) -> b) -> [b] { match xs { [] => [], [x, ..rest] => [f(x), ..map(rest, f)] } }
+  fn chain(f: fn(a) -> b, g: fn(b) -> c) -> fn(a) -> c { fn(x) { g(f(x)) } }
+  fn adder(n: Int) -> fn(Int) -> Int { let xs = upto(n); fn(m) { m + sum(xs) } }
+  fn ping(n: Int) { fire "ping" on n at 0s }
+  `
+
+fn in_show(body: Str) -> Text { checked_run("{lists}\nshow s \{ {body} }") }
+
+test "lists, loops and recursion fire what the plain interpreter does" {
+  expect in_show(`for c in map(upto(5), fn(n) { "a" on n at 9s - n % 2 * 1s }) { fire c }`)
+    == "5 cues"
+  expect in_show(`for i in -2..2 { for (a, b) in [(i, "x"), (9, "y")] { fire b on a * a at 0s } }`)
+    == "8 cues"
+  expect in_show(`for i in 3..3 { ping(i) }; for i in [] { ping(i) }`) == "0 cues"
+  expect in_show(`if false and 1 / 0 == 0 { ping(1) } else if true or 1 / 0 == 0 { ping(2) }`)
+    == "1 cues"
+}
+
+test "a closure can read what it captured after its maker has returned" {
+  expect in_show(`let add = adder(4); let other = upto(9); ping(add(sum(other)))`) == "1 cues"
+  expect in_show(
+    `let f = chain(chain(upto, sum), adder(3)); for _ in map([1, 2], chain(f, ping)) {}`
+  ) == "2 cues"
+  expect in_show(`let f = { let n = 2; fn() { fn() { upto(n) } } }; ping(sum(f()()) + sum(f()()))`)
+    == "1 cues"
+}
+
+test "a branch that misses pops the arenas that it opened" {
+  expect in_show(`let e = []; let f = fn(a) { sum(if true { a } else { e }) }; ping(f([1]))`)
+    == "1 cues"
+  expect in_show(`match [] { [1, ..r] => ping(sum([1, ..r])), _ => ping(0) }`) == "1 cues"
+  expect in_show(
+    `let e = []; if sum([1, ..e]) == 0 { ping(sum([2, ..e])) } else { ping(3) }; ping(4)`
+  ) == "2 cues"
+}
+
+test "a fault stops the show where the plain interpreter does" {
+  expect in_show(`ping(1 % 0)`) == "this divides by zero"
+  expect in_show(`ping(9223372036854775807 + 1)`) == "this number doesn't fit in 64 bits"
+  expect in_show(`let low = -9223372036854775807 - 1; ping(low % -1); ping(low / -1)`)
+    == "this number doesn't fit in 64 bits"
+  expect in_show(`ping(-1)`) == "this fires a cue on a channel below 0"
+  expect in_show(`fire "a" on 0 at -1ms`) == "this fires a cue before the show starts"
+  expect in_show(each(`let [x] = upto(2)`, `match 1 { 2 => () }`, `match 1 {}`, `for 1 in 1..3 {}`))
+    == "no pattern here matches the value"
+}
+
+test "a peak is the frames, the arenas' headers and the values" {
+  // The frame has a header of 2 and 5 registers. The arena has a header of 2, and a cue is 3.
+  expect peak_words(`show s { fire "a" on 1 at 0s }`) == 7 + 2 + 3
+
+  // Each further item is a cell of 2 words and a cue of 3.
+  grown = `fn more(n: Int, cs: [Cue]) -> [Cue] { if n == 0 { cs } else { more(n - 1, ["a" on n at 0s, ..cs]) } }`
+  (small, large) = (
+    peak_words("{grown} show s \{ let x = more(1, []) }"),
+    peak_words("{grown} show s \{ let x = more(101, []) }"),
+  )
+  expect large - small == 100 * 5
+}
+
+test "a loop or a tail call that keeps nothing takes no more memory as it goes on" {
+  text = each(
+    `show s { for i in 0..N { ping(sum(upto(9))) } }`,
+    `fn go(n: Int) { let xs = upto(9); if sum(xs) * n > 0 { ping(sum(xs)); go(n - 1) } } show s { go(N) }`,
+  )
+  expect peak_words(lists + "\n" + text.replace("N", "2"))
+    == peak_words(lists + "\n" + text.replace("N", "500"))
+}
+
+test "each level of a recursion frees the list that the level below gave it" {
+  // Without polymorphic recursion, all 200 copies of the list would share a region.
+  text = `
+    fn shift(xs: [Int]) -> [Int] { match xs { [] => [], [x, ..rest] => [x + 1, ..shift(rest)] } }
+    fn again(n: Int) -> [Int] { if n == 0 { upto(200) } else { shift(again(n - 1)) } }
+    show s { ping(sum(again(200))) }
+    `
+  expect peak_words("{lists}\n{text}") < 200 * 200 * 2 / 10
+}
+
+test "a recursion that never ends runs out of the box's memory" {
+  program = compiler.compile(`fn f() -> Int { 1 + f() } show s { let x = f() }`)
+  expect rehearse(program, 1, 10_000).outcome == :out_of_memory(20)
+  expect rehearse(program, 1, 0).outcome == :out_of_memory(31)
+}
