@@ -1,4 +1,5 @@
 import ../compiler
+import ../generator
 import ../plain
 
 fn last_show(program: Code) -> Size {
@@ -119,4 +120,20 @@ test "a recursion that never ends runs out of the box's memory" {
   program = compiler.compile(`fn f() -> Int { 1 + f() } show s { let x = f() }`)
   expect rehearse(program, 1, 10_000).outcome == :out_of_memory(20)
   expect rehearse(program, 1, 0).outcome == :out_of_memory(31)
+}
+
+test "a random program fires what the plain interpreter does, and reads nothing that has gone" (
+  seed: u64,
+) {
+  expect checked_run(generator.program(seed)).ends_with(" cues")
+}
+
+test "a fixed set of random programs agree too, and fire plenty of cues" {
+  set_time_limit(120s)
+  var cues = 0
+  for seed in 0..300 {
+    cues += checked_run(generator.program(u64(seed))).cut(' ').0.to_int() else panic("a fault")
+  }
+
+  expect cues > 3000
 }
