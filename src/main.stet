@@ -1,25 +1,130 @@
 // The `fuse` command. It reads the arguments and the file, and prints what the other modules make.
 import cli
 import io
+import scan
+import settings
+import ./box/code { Code }
+import ./box/machine
+import ./box/memory { max_words, word_bytes }
 import ./compiler
-import ./source
+import ./report
+import ./source { Mistake }
 
 // Compiles firework shows, and rehearses them on a simulated firing box.
 data Options { command: Command }
 
 type Command =
-  | check(file: cli.File)  // look for mistakes, and run nothing
+  | rehearse(file: cli.File, Rehearse)  // print each show's schedule and peak memory
+  | check(file: cli.File)               // look for mistakes, and run nothing
+
+data Rehearse {
+  show: Text?,                                   // rehearse only this show
+  memory: BoxSize = BoxSize { bytes: 1 << 30 },  // the box's memory, such as 4096, 64K or 2M
+  summary: Bool,                                 // leave out the schedule
+}
 
 Options is cli.Cli { command as "COMMAND" }
 
+Rehearse is cli.Cli {
+  show as "--show NAME", memory as "--memory SIZE", summary as "--summary"
+}
+
+data BoxSize { bytes: Size }
+
+BoxSize is Shown {
+  fn text(self) -> Text { "{@bytes}" }
+}
+
+BoxSize is FromText {
+  misfit = "must be a size of at most 4G, such as 64K"
+
+  fn read(text: Str) -> BoxSize? {
+    bytes = try settings.SizeBase.binary.parse_size(text)
+    if bytes <= max_words * word_bytes { BoxSize { bytes } } else { none }
+  }
+}
+
+const exit_mistake: u8 = 1
+const exit_usage: u8 = 2
+const exit_too_big: u8 = 3
+const exit_output_lost: u8 = 4
+
+data SourceFile { name: Text, text: Str, lines: scan.LineIndex }
+
+fn SourceFile.complain(self, mistake: Mistake) {
+  io.print_error(source.describe(mistake, @name, @text))
+}
+
 fn main() -> u8 {
   options = cli.read<Options>("fuse") catch e { return cli.report(e) }
-  :check(file) = options.command
-  text = io.read_text(file.path()) catch e { return io.report(2, "fuse: {e}") }
-  _ = compiler.compile(text) catch mistake {
-    io.print_error(source.describe(mistake, "{file}", text))
-    return 1
+  named = match options.command {
+    :rehearse(named, _) | :check(named) => named
   }
 
-  0
+  text = io.read_text(named.path()) catch e { return io.report(exit_usage, "fuse: {e}") }
+  file = SourceFile { name: named.text(), text, lines: scan.LineIndex.new(text) }
+  program = compiler.compile(file.text) catch mistake {
+    file.complain(mistake)
+    return exit_mistake
+  }
+
+  match options.command {
+    :rehearse(_, choices) => rehearse_all(file, program, choices)
+    :check(_) => 0
+  } catch e {
+    io.report(exit_output_lost, "fuse: output was lost: {e}")
+  }
+}
+
+// A show that goes wrong doesn't stop the others. A mistake's exit code wins over a lack of memory.
+fn rehearse_all(file: SourceFile, program: Code, options: Rehearse) -> u8 {
+  var codes = List<u8>()
+  for index, routine in program.routines {
+    if routine.kind is not :show or (options.show is some(name) and name != routine.name) {
+      continue
+    }
+
+    if not codes.is_empty() { io.write_stdout("\n") }
+    codes.push(rehearse(file, program, index, options))
+  }
+
+  if codes.is_empty() {
+    if options.show is some(name) {
+      return io.report(exit_usage, "fuse: there's no show named {name}")
+    }
+
+    return io.report(exit_mistake, "fuse: this file has no show")
+  }
+
+  codes.filter(code => code != 0).min() else 0
+}
+
+fn rehearse(file: SourceFile, program: Code, show: Size, options: Rehearse) -> u8 {
+  (name, box_bytes) = (program.routines[show].name, options.memory.bytes)
+  io.write_stdout("show {name}\n\n")
+  run = machine.rehearse(program, show, box_bytes / word_bytes)
+  match run.outcome {
+    :finished(schedule) => {
+      io.with_stdout(add => {
+        if not options.summary { report.write_schedule(program, schedule, add) }
+        add(report.breakdown(program, run.meter, file.lines))
+        add("\n{report.totals(name, schedule, run.meter.peak)}\n")
+      })
+
+      0
+    }
+    :out_of_memory(at) => {
+      verdict = "{name} doesn't fit in {box_bytes.with_commas()} bytes"
+      io.write_stdout(
+        "{report.breakdown(program, run.meter, file.lines)}\n{verdict}. Above is the most that it held.\n"
+      )
+      file.complain(Mistake { at, message: "{verdict}, and runs out here" })
+      exit_too_big
+    }
+    :faulted(mistake) => {
+      io.write_stdout("{name} was stopped by a mistake.\n")
+      file.complain(mistake)
+      exit_mistake
+    }
+  }
 }

@@ -1,6 +1,8 @@
 // These tests run the real main on a simulated machine.
 import server/scenarios { CommandResult, run_command }
 
+const opener: Str = embed "../shows/opener.fuse"
+
 // Runs a test's commands on a machine where the file a.fuse holds `text`.
 fn with_file(text: Str, scene: fn()) {
   scenarios.run(main, autostart: false, files: [("a.fuse", text)], scene)
@@ -19,5 +21,70 @@ test "a file that can't be read exits with 2" with scenarios {
   with_file("", () => {
     expect run_command("check x")
       == CommandResult { exit_code: 2, stderr: "fuse: \"x\": no such file or folder\n" }
+  })
+}
+
+test "a rehearsal prints the schedule, and the peak by region" with scenarios {
+  expected = `
+    show opener
+
+          time  channel  effect
+      0:00.000        1  gold comet
+      0:00.250        2  gold comet
+      0:00.500        3  gold comet
+      0:00.750        4  gold comet
+      0:01.500        9  red peony
+
+    at the peak  at most  bytes held by
+            480      480  frames of fan
+            112      112  r2: cues from fan, in opener at 10:14
+             72       72  frames of opener
+             16       80  r1: lists from fan, in opener at 10:14
+              0       40  r3: cues, in opener at 11:8
+
+    opener fires 5 cues, the last at 0:01.500. Its peak memory is 680 bytes.
+    `
+  with_file(opener, () => {
+    expect run_command("rehearse a.fuse") == CommandResult { stdout: "{expected}\n" }
+    expect not run_command("rehearse a.fuse --summary").stdout.contains("gold comet")
+    expect run_command("check a.fuse") == CommandResult {}
+  })
+}
+
+test "a show fits in a box of its peak, and not in a byte less" with scenarios {
+  with_file(opener, () => {
+    expect run_command("rehearse a.fuse --memory 680").exit_code == 0
+    refused = run_command("rehearse a.fuse --memory 679")
+    expect refused.exit_code == 3 and not refused.stdout.contains("gold comet")
+    expect refused.stderr.starts_with(
+      "a.fuse:5:36: opener doesn't fit in 679 bytes, and runs out here"
+    )
+    expect run_command("rehearse a.fuse --memory 4G").exit_code == 0
+    expect run_command("rehearse a.fuse --memory={each("4097M", "-1", "lots")}").exit_code == 2
+  })
+}
+
+test "each show has a box of its own, and one that fails doesn't stop the rest" with scenarios {
+  text = `
+    show broken { fire "a" on 1 at 0s; fire "b" on 1 / 0 at 0s }
+    fn f() -> Int { 1 + f() }
+    show endless { let n = f() }
+    show fine { fire "c" on 1 at 0s }
+    `
+  with_file(text, () => {
+    all = run_command("rehearse a.fuse --memory 1K")
+    expect all.exit_code == 1 and all.stderr.starts_with("a.fuse:1:50: this divides by zero\n")
+    expect all.stdout.starts_with("show broken\n\nbroken was stopped by a mistake.\n\nshow endless")
+    alone = run_command("rehearse a.fuse --show fine")
+    expect alone.exit_code == 0 and all.stdout.ends_with("\n\n{alone.stdout}")
+    expect run_command("rehearse a.fuse --show f")
+      == CommandResult { exit_code: 2, stderr: "fuse: there's no show named f\n" }
+  })
+}
+
+test "a file with no show has nothing to rehearse" with scenarios {
+  with_file("", () => {
+    expect run_command("rehearse a.fuse")
+      == CommandResult { exit_code: 1, stderr: "fuse: this file has no show\n" }
   })
 }
