@@ -7,6 +7,7 @@ import ./box/code { Code }
 import ./box/machine
 import ./box/memory { max_words, word_bytes }
 import ./compiler
+import ./listing
 import ./report
 import ./source { Mistake }
 
@@ -15,6 +16,7 @@ data Options { command: Command }
 
 type Command =
   | rehearse(file: cli.File, Rehearse)  // print each show's schedule and peak memory
+  | explain(file: cli.File)             // print the inferred regions and the compiled form
   | check(file: cli.File)               // look for mistakes, and run nothing
 
 data Rehearse {
@@ -58,7 +60,7 @@ fn SourceFile.complain(self, mistake: Mistake) {
 fn main() -> u8 {
   options = cli.read<Options>("fuse") catch e { return cli.report(e) }
   named = match options.command {
-    :rehearse(named, _) | :check(named) => named
+    :rehearse(named, _) | :explain(named) | :check(named) => named
   }
 
   text = io.read_text(named.path()) catch e { return io.report(exit_usage, "fuse: {e}") }
@@ -70,6 +72,10 @@ fn main() -> u8 {
 
   match options.command {
     :rehearse(_, choices) => rehearse_all(file, program, choices)
+    :explain(_) => {
+      io.write_stdout(listing.listing(program, file.lines))
+      0
+    }
     :check(_) => 0
   } catch e {
     io.report(exit_output_lost, "fuse: output was lost: {e}")
@@ -115,9 +121,8 @@ fn rehearse(file: SourceFile, program: Code, show: Size, options: Rehearse) -> u
     }
     :out_of_memory(at) => {
       verdict = "{name} doesn't fit in {box_bytes.with_commas()} bytes"
-      io.write_stdout(
-        "{report.breakdown(program, run.meter, file.lines)}\n{verdict}. Above is the most that it held.\n"
-      )
+      io.write_stdout(report.breakdown(program, run.meter, file.lines))
+      io.write_stdout("\n{verdict}. Above is the most that it held.\n")
       file.complain(Mistake { at, message: "{verdict}, and runs out here" })
       exit_too_big
     }

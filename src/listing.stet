@@ -1,0 +1,63 @@
+// Prints the compiled form, so that a designer can see why a value lives as long as it does.
+import scan
+import ./box/code { Callee, Code, Instruction, Register, Routine }
+import ./box/memory { word_bytes }
+import ./report
+
+pub fn listing(program: Code, lines: scan.LineIndex) -> Text {
+  program.routines.map(routine => routine_listing(program, routine, lines)).join("\n")
+}
+
+fn routine_listing(program: Code, routine: Routine, lines: scan.LineIndex) -> Text {
+  var text = match routine.kind {
+    :function => routine.signature
+    :show => "show {routine.name}"
+    :lambda => "{report.routine_text(routine, lines)}, in {routine.name}"
+  }
+
+  text.add("\n  frame of {routine.frame_words * word_bytes} bytes\n")
+  for label in routine.entry..routine.end {
+    instruction = instruction_text(program, program.instructions[label], lines)
+    text.add("{"{label}".pad_start(6)}  {instruction}\n")
+  }
+
+  text
+}
+
+fn listed(registers: [Register]) -> Text { registers.map(register => "x{register}").join(", ") }
+
+fn callee_text(program: Code, callee: Callee) -> Text {
+  match callee {
+    :routine(routine) => program.routines[routine].name
+    :closure(register) => "x{register}"
+  }
+}
+
+fn instruction_text(program: Code, instruction: Instruction, lines: scan.LineIndex) -> Text {
+  match instruction {
+    :constant(target, word) => "x{target} = {word}"
+    :move(target, from) => "x{target} = x{from}"
+    :arithmetic(target, operator, a, b) => "x{target} = x{a} {operator.spelling} x{b}"
+    :increment(counter) => "x{counter} += 1"
+    :push_arena(target, region) => {
+      "x{target} = push {report.region_text(region, program.regions[region], lines)}"
+    }
+    :pop_arena => "pop"
+    :build(target, handle, words) => "x{target} = store ({listed(words)}) in x{handle}"
+    :closure(target, handle, routine, captured) => {
+      lambda = report.routine_text(program.routines[routine], lines)
+      "x{target} = store {lambda} with ({listed(captured)}) in x{handle}"
+    }
+    :load(target, address, index) => "x{target} = x{address}[{index}]"
+    :fire(cue) => "fire x{cue}"
+    :jump(label) => "go to {label}"
+    :jump_if_zero(value, label) => "go to {label} if x{value} == 0"
+    :jump_unless_zero(value, label) => "go to {label} if x{value} != 0"
+    :jump_if_less(a, b, label) => "go to {label} if x{a} < x{b}"
+    :call(target, callee, arguments) =>
+      "x{target} = {callee_text(program, callee)}({listed(arguments)})"
+    :tail_call(callee, arguments, _) => "return {callee_text(program, callee)}({listed(arguments)})"
+    :leave(result, _) => "return x{result}"
+    :no_match => "stop, since no pattern matches"
+  }
+}
