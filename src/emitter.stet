@@ -121,7 +121,7 @@ fn Emitter.land(edit self, jump: Label) {
 }
 
 fn Emitter.add_pops(edit self, count: Size) {
-  for _ in 0..count { @add(:pop_arena) }
+  if count > 0 { @add(:pop_arenas(u32(count))) }
 }
 
 // For each of a block's steps, the block's own values that nothing needs after it.
@@ -164,11 +164,11 @@ fn Emitter.block(edit self, block: Block, ending: Ending) -> List<Label> {
       @step(id, step)
     }
 
+    if not has_left { @add_pops(@placed.pops[id]) }
     for dead in dying[position] { @release(dead) }
     for _ in 0..@placed.pops[id] {
       span = @frame.open.pop() else panic("arenas nest")
       @frame.spare.push(@frame.handles[regions.spans[span].region])
-      if not has_left { @add(:pop_arena) }
     }
   }
 

@@ -10,7 +10,7 @@ test "a function is handed its result's region after its arguments" {
     :constant(2, 7),
     :push_arena(3, 0),
     :call(4, :routine(0), [2, 3]),
-    :pop_arena,
+    :pop_arenas(1),
     :constant(3, 0),
     :leave(3, 1),
   ]
@@ -28,4 +28,11 @@ test "registers are used again, so a long show has a small frame" {
   (short, long) =
     (compiler.compile("show s \{{lines}}"), compiler.compile("show s \{{lines.repeat(50)}}"))
   expect long.routines[0].frame_words == short.routines[0].frame_words
+}
+
+test "many arms that each leave many arenas don't make the code quadratic" {
+  numbers = List.filled_by(200, n => n)
+  cues = numbers.map(n => "let c{n} = \"a\" on {n} at 0s;").join("")
+  arms = numbers.map(n => "{n} => fire c{n},").join("")
+  expect instructions("fn f(n: Int) \{ {cues} match n \{ {arms} } }").size < 200 * 20
 }

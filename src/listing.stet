@@ -42,7 +42,7 @@ fn instruction_text(program: Code, instruction: Instruction, lines: scan.LineInd
     :push_arena(target, region) => {
       "x{target} = push {report.region_text(region, program.regions[region], lines)}"
     }
-    :pop_arena => "pop"
+    :pop_arenas(count) => if count == 1 { "pop" } else { "pop {count} arenas" }
     :build(target, handle, words) => "x{target} = store ({listed(words)}) in x{handle}"
     :closure(target, handle, routine, captured) => {
       lambda = report.routine_text(program.routines[routine], lines)

@@ -18,7 +18,7 @@ pub type Instruction =
   | arithmetic(Register, Operator, Register, Register)
   | increment(Register)
   | push_arena(handle: Register, region: u32)
-  | pop_arena
+  | pop_arenas(count: u32)
   | build(Register, handle: Register, words: List<Register>)
   | closure(Register, handle: Register, routine: u32, captured: List<Register>)
   | load(Register, address: Register, index: u32)

@@ -78,7 +78,7 @@ fn Machine.run(edit self, program: Code, show: Size) {
       :arithmetic(target, operator, a, b) => @set(target, calculate(operator, @get(a), @get(b)))
       :increment(counter) => @set(counter, @get(counter) + 1)
       :push_arena(target, region) => @set(target, @memory.push_arena(region))
-      :pop_arena => @memory.pop_arena()
+      :pop_arenas(count) => for _ in 0..count { @memory.pop_arena() }
       :build(target, handle, words) => {
         @gather(words)
         @set(target, @memory.allocate(@get(handle), @gathered))
