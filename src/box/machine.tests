@@ -34,6 +34,8 @@ fn peak_words(text: Str) -> Int {
   run.meter.peak
 }
 
+const finale: Str = embed "../../shows/finale.fuse"
+
 const lists = `
   fn upto(n: Int) -> [Int] { if n == 0 { [] } else { [n, ..upto(n - 1)] } }
   fn sum(xs: [Int]) -> Int { match xs { [] => 0, [x, ..rest] => x + sum(rest) } }
@@ -136,4 +138,11 @@ test "a fixed set of random programs agree too, and fire plenty of cues" {
   }
 
   expect cues > 3000
+}
+
+test "the sample finale fires the same cues either way, and streaming holds far less" {
+  planned = finale.replace("show streamed", "fn streamed()")
+  expect checked_run(finale) == "496 cues" and checked_run(planned) == "496 cues"
+  expect plain.schedule_of(finale).sorted() == plain.schedule_of(planned).sorted()
+  expect peak_words(finale) * 5 < peak_words(planned)
 }

@@ -1,0 +1,87 @@
+#!/usr/bin/env python3
+"""Runs the built program, $PROGRAM, at the sizes that the spec speaks of.
+
+The limits are on processor time, so that a busy machine doesn't fail them.
+"""
+import os
+import pathlib
+import resource
+import subprocess
+
+SHOWS = pathlib.Path(__file__).resolve().parent.parent / "shows"
+LINES = 4000
+
+
+def run(seconds, *arguments, exit_code=0):
+    def used():
+        usage = resource.getrusage(resource.RUSAGE_CHILDREN)
+        return usage.ru_utime + usage.ru_stime
+
+    before = used()
+    done = subprocess.run([os.environ["PROGRAM"], *arguments], capture_output=True, text=True)
+    took = used() - before
+    assert done.returncode == exit_code, (arguments, done.returncode, done.stderr[:300])
+    assert took < seconds, f"{arguments} took {took:.2f} s"
+    return done
+
+
+def saved(name, text):
+    pathlib.Path(name).write_text(text)
+    return name
+
+
+def lines(line):
+    return "".join(line(n) + "\n" for n in range(LINES))
+
+
+def long_programs_compile_within_a_second():
+    finale = (SHOWS / "finale.fuse").read_text()
+    programs = {
+        "functions": finale
+        + lines(lambda n: f"fn f{n}(cs: [Cue]) -> [Cue] {{ map(f{n + 1}(cs), later({n}ms)) }}")
+        + f"fn f{LINES}(cs: [Cue]) -> [Cue] {{ cs }} show s {{ for c in f0(wave(1)) {{ fire c }} }}",
+        "one-recursion": lines(
+            lambda n: f"fn f{n}(n: Int, a: [Cue], b: [Cue], c: [Cue]) -> fn() -> [Cue] {{ if n == {n}"
+            f" {{ fn() {{ {'[]' if n else 'a'} }} }} else {{ f{(n + 1) % LINES}(n, b, c, a) }} }}"
+        )
+        + "show s { let cues = f1(0, [], [], [])() }",
+        "one-show": "show s {\n" + lines(lambda n: f'fire "e{n}" on {n} at {n}ms') + "}",
+        "one-list": "show s { for c in [" + lines(lambda n: f'"e" on {n} at 0s,') + "] { fire c } }",
+        "else-if": "show s { " + lines(lambda n: f'if {n} == 9 {{ fire "e" on 1 at 0s }} else') + "{} }",
+        "closures": "show s { let f0 = fn() { 0 }\n"
+        + lines(lambda n: f"let f{n + 1} = fn() {{ let (a, _) = (f{n}(), 1); a + 1 }}")
+        + f'fire "e" on f{LINES}() at 0s }}',
+    }
+
+    for name, text in programs.items():
+        run(1, "check", saved(name, text))
+        run(5, "explain", name)
+        run(5, "rehearse", name)
+
+
+def a_million_cues_run_in_seconds():
+    times = sorted((n * 7919 % 1_000_000, n % 500) for n in range(1_000_000))
+    expected = [
+        f"{t // 60000:3}:{t // 1000 % 60:02}.{t % 1000:03}  {channel:7}  silver willow"
+        for t, channel in times
+    ]
+
+    for show in ["streamed", "planned", "sorted"]:
+        printed = run(10, "rehearse", SHOWS / "million.fuse", "--show", show).stdout.split("\n")
+        assert printed[3:1_000_004] == expected + [""], show
+
+    run(10, "rehearse", SHOWS / "million.fuse", "--show", "streamed", "--summary", "--memory", "200")
+
+
+def extremes_get_a_message():
+    chain = saved("chain", "show s { let x = 1" + " + 1" * 1_000_000 + " }")
+    assert "nested too deeply" in run(10, "check", chain, exit_code=1).stderr
+    deep = saved("deep", "show s { let x = " + "[" * 990 + "1" + "]" * 990 + " }")
+    run(5, "rehearse", deep)
+    endless = saved("endless", "fn f() -> Int { 1 + f() } show s { let x = f() }")
+    assert "doesn't fit" in run(10, "rehearse", endless, "--memory", "256M", exit_code=3).stderr
+
+
+long_programs_compile_within_a_second()
+a_million_cues_run_in_seconds()
+extremes_get_a_message()
