@@ -60,7 +60,6 @@ const marks: Map<Text, Mark> = Map.of(Mark.all, mark => (copy mark.spelling, mar
 // The last token is always `:end`.
 pub fn tokenize(text: Str) -> List<Token> {
   var input = scan.new(text, scan.Comments { line: "#" }), tokens = List<Token>()
-  _ = input.eat("\u{feff}")
   loop {
     gap = input.offset()
     first = input.skip_to_token()

@@ -9,7 +9,7 @@ test "a line is split into names, marks and literals" {
   expect kinds("fire \"gold é\" on n1 # a comment")
     == [:mark(:word_fire), :text("gold é"), :mark(:word_on), :name("n1"), :end]
   expect kinds("0..9") == [:number(0), :mark(:dots), :number(9), :end]
-  expect kinds("\u{feff}fired _x") == [:name("fired"), :name("_x"), :end]
+  expect kinds("fired _x") == [:name("fired"), :name("_x"), :end]
 }
 
 test "every mark is read whole" (mark: Mark) { expect kinds(mark.spelling) == [:mark(mark), :end] }

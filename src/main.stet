@@ -63,7 +63,8 @@ fn main() -> u8 {
     :rehearse(named, _) | :explain(named) | :check(named) => named
   }
 
-  text = io.read_text(named.path()) catch e { return io.report(exit_usage, "fuse: {e}") }
+  contents = io.read_text(named.path()) catch e { return io.report(exit_usage, "fuse: {e}") }
+  text = contents.trim_prefix("\u{feff}")  // Some editors start a file with a byte-order mark.
   file = SourceFile { name: named.text(), text, lines: scan.LineIndex.new(text) }
   program = compiler.compile(file.text) catch mistake {
     file.complain(mistake)

@@ -134,3 +134,10 @@ test "explain shows each function's regions, and where arenas are pushed and pop
     expect run_command("explain a.fuse") == CommandResult { stdout: "{expected}\n" }
   })
 }
+
+test "a byte-order mark isn't part of the first line" with scenarios {
+  with_file("\u{feff}show $", () => {
+    expect run_command("check a.fuse").stderr
+      == "a.fuse:1:6: this character means nothing here\n  show $\n       ^\n"
+  })
+}
