@@ -51,6 +51,15 @@ pub type Memory {
     }
   }
 
+  // An open arena never moves to another region.
+  claim every method {
+    every index in 0..(old @slots).size {
+      if not (old @slots)[index].words.is_empty() {
+        index < @slots.size and @slots[index].account == (old @slots)[index].account
+      }
+    }
+  }
+
   // Only a pop gives memory back, or changes a stored word.
   claim every method except [pop_arena, pop_frame] { @meter.total >= old @meter.total }
   claim every method except [pop_arena] {
@@ -90,6 +99,9 @@ pub inline fn Memory.read(self, address: Int) -> Int {
 pub fn Memory.push_arena(edit self, region: Size) -> Int {
   require region < @region_count
   claim fails == (old @meter.total + arena_header_words > @meter.limit)
+  claim if succeeds {
+    result / slot_offsets == @top and @slots[@top].account == region
+  }
 
   var index = @top + 1
   while index < @slots.size and @slots[index].base > last_base { index += 1 }
@@ -127,6 +139,7 @@ pub fn Memory.pop_arena(edit self) {
 pub inline fn Memory.allocate(edit self, handle: Int, words: [Int]) -> Int {
   claim fails == (old @meter.total + words.size > @meter.limit)
   claim if succeeds { (old self).word_at(handle) is not none }
+  claim if succeeds and words.size > 0 { result / slot_offsets == handle / slot_offsets }
   claim if succeeds {
     every index in 0..words.size { @word_at(result + index) == words[index] }
   }

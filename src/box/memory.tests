@@ -36,6 +36,11 @@ test "memory agrees with a plain stack of lists" (actions: List<Action>, is_worn
     peak = max(peak, held)
     expect memory.meter.total == held and memory.meter.peak == peak
     expect memory.meter.held(3) == 5 * frames
+    for region in 0..3 {
+      own = open.filter(arena => arena.region == region)
+      expect memory.meter.held(region) == own.sum(arena => 2 + arena.words.size)
+    }
+
     expect gone.all(address => memory.word_at(address) is none)
     expect open.all(arena => arena.words.all(((address, word)) => memory.read(address) == word))
   }
