@@ -18,3 +18,27 @@
 5. Memory comes back only when the newest arena or frame is popped, and a pop harms nothing else.
 6. A mistake in my show gets a message that points at it, and never a crash or a wrong schedule.
 7. A few thousand lines compile within a second, and a million cues run in seconds.
+
+## Other rules
+- The box has 1 GiB unless `--memory` says otherwise, so that an endless recursion gets a message. The
+  most is 4 GiB, which is what an address has room for. K, M and G are powers of 1,024.
+- A rehearsal has no time limit, so an endless loop of tail calls runs until it's interrupted.
+- The compiled code and its texts don't count toward the peak.
+- Each show is rehearsed on an empty box, in the file's order. One that goes wrong prints no schedule,
+  and doesn't stop the others. If one has a mistake and another doesn't fit, the exit code is 1.
+- Output that can't be written exits with 4, or with 141 if a pipe closes during a schedule.
+- Cues with the same time are listed in the order that they were fired. A channel can be fired more
+  than once, even at the same time.
+- These stop a show when it reaches them: a number that doesn't fit in 64 bits, division by zero, a
+  value that no pattern matches, and firing a cue whose time or channel is below 0. `check` doesn't
+  find them.
+- Compiling stops at the first mistake.
+- Everything is worked out from left to right. `and` and `or` skip what they don't need.
+- Division rounds toward zero, and times are whole milliseconds. A time divided by a time is an Int.
+- `==` and `!=` work on Int, Time, Bool and Text, and `<` on Int and Time.
+- A local closure has just one type. If nothing has yet given a type to a parameter that's used with
+  an operator, it's an Int, unless it's added to or compared with something else.
+- A line that starts with `(` or `-` begins a new statement. Any other operator continues the last.
+- A text has no escapes, and can't hold a quote, a line break or a control character.
+- Expressions can nest 1,000 deep, where a block is a level and so is each operator in a chain. Blocks,
+  lists, matches and chains of `else if` can be any length.
