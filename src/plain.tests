@@ -1,14 +1,20 @@
 // The plain interpreter that the box is compared with. It walks the syntax tree, knows nothing of
-// types, regions or registers, and never frees a value. It shares only the parser with the box.
+// regions or registers, and never frees a value. It shares only the parser with the box.
+//
+// It checks each value's kind as it uses it, and panics at a wrong one. To the box every value is a
+// word, so this is what notices if the checker lets a time pass for a number.
 import ./parser
 import ./source { Mistake }
 import ./syntax { Expr, Function, Literal, Operator, Pattern }
 
 type Value =
-  | number(Int)  // A time is a number of milliseconds.
+  | number(Int)
+  | time(Int)  // in milliseconds
   | truth(Bool)
   | text(Text)
-  | group(List<Frozen<Value>>)  // a list, a tuple or a cue
+  | cue(effect: Text, channel: Int, time: Int)
+  | list(List<Frozen<Value>>)
+  | tuple(List<Frozen<Value>>)
   | function(Size)
   | closure(parameters: List<Text>, body: Expr, scope: Scope)
 
@@ -24,13 +30,14 @@ pub fn schedule_of(text: Str) -> List<Firing> {
   functions = Frozen.of(parser.parse(text).functions)
   show = functions.value.last_where(each => each.is_show) else panic("there's no show")
   var plain = Plain { functions }
-  _ = plain.value_of(show.body, [])
+  plain.perform(show.body, [])
   plain.fired.sorted_by(firing => firing.0)
 }
 
 fn literal_value(literal: Literal) -> Value {
   match literal {
-    :number(number) | :time(number) => :number(number)
+    :number(number) => :number(number)
+    :time(time) => :time(time)
     :truth(truth) => :truth(truth)
     :text(text) => :text(text)
   }
@@ -40,21 +47,34 @@ fn Value.number_in(self) -> Int {
   if self is :number(n) { n } else { panic("not a number") }
 }
 
-fn Value.parts(self) -> List<Frozen<Value>> {
-  if self is :group(parts) { parts } else { panic("not a group") }
+fn Value.items(self) -> List<Frozen<Value>> {
+  if self is :list(items) { items } else { panic("not a list") }
+}
+
+fn are_equal(left: Value, right: Value) -> Bool {
+  match (left, right) {
+    (:number(a), :number(b)) | (:time(a), :time(b)) => a == b
+    (:truth(a), :truth(b)) => a == b
+    (:text(a), :text(b)) => a == b
+    else => panic("these can't be compared")
+  }
 }
 
 fn matches(pattern: Pattern, value: Value, edit scope: Scope) -> Bool {
   match pattern.form {
     :anything => {}
     :name(name) => scope.push((name, Frozen.of(value)))
-    :literal(literal) => return value == literal_value(literal)
-    :tuple(items) => return all_match(items, value.parts(), edit scope)
+    :literal(literal) => return are_equal(value, literal_value(literal))
+    :tuple(items) => {
+      :tuple(parts) = value else panic("not a tuple")
+      if parts.size != items.size { panic("a tuple of another size") }
+      return all_match(items, parts, edit scope)
+    }
     :list(items, rest) => {
-      parts = value.parts()
+      parts = value.items()
       if parts.size < items.size or not all_match(items, parts, edit scope) { return false }
       others = rest else return parts.size == items.size
-      return matches(others, :group(copy parts[items.size..]), edit scope)
+      return matches(others, :list(copy parts[items.size..]), edit scope)
     }
   }
 
@@ -77,9 +97,28 @@ fn bound(pattern: Pattern, value: Value, take scope: Scope) -> Scope {
   scope
 }
 
+// A number or a time, and the power of its unit: 0 for a number and 1 for a time.
+fn Value.measured(self) -> (i128, Int) {
+  match self {
+    :number(number) => (i128(number), 0)
+    :time(time) => (i128(time), 1)
+    else => panic("not a number or a time")
+  }
+}
+
 fn calculate(at: Size, operator: Operator, left: Value, right: Value) -> Value {
-  if operator is :equal | :unequal { return :truth((left == right) == (operator is :equal)) }
-  (a, b) = (i128(left.number_in()), i128(right.number_in()))
+  if operator is :equal | :unequal {
+    return :truth(are_equal(left, right) == (operator is :equal))
+  }
+
+  ((a, a_power), (b, b_power)) = (left.measured(), right.measured())
+  power = match operator {
+    :multiply => a_power + b_power
+    :divide => a_power - b_power
+    else => if a_power == b_power { a_power } else { panic("a time was mixed with a number") }
+  }
+
+  if power is not 0 | 1 { panic("the answer would be neither a number nor a time") }
   if b == 0 and operator is :divide | :remainder {
     fail Mistake { at, message: "this divides by zero" }
   }
@@ -97,7 +136,8 @@ fn calculate(at: Size, operator: Operator, left: Value, right: Value) -> Value {
     :equal | :unequal => panic("handled above")
   }
 
-  :number(Int.of(exact) else fail Mistake { at, message: "this number doesn't fit in 64 bits" })
+  amount = Int.of(exact) else fail Mistake { at, message: "this number doesn't fit in 64 bits" }
+  if power == 0 { :number(amount) } else { :time(amount) }
 }
 
 fn Plain.values_of(edit self, exprs: [Expr], scope: Scope) -> List<Frozen<Value>> {
@@ -105,7 +145,12 @@ fn Plain.values_of(edit self, exprs: [Expr], scope: Scope) -> List<Frozen<Value>
 }
 
 fn Plain.holds(edit self, expr: Expr, scope: Scope) -> Bool {
-  @value_of(expr, scope) == :truth(true)
+  if @value_of(expr, scope) is :truth(truth) { truth } else { panic("not a Bool") }
+}
+
+// Works out an expression that's there only for what it fires.
+fn Plain.perform(edit self, expr: Expr, scope: Scope) {
+  if @value_of(expr, scope) is not :tuple([]) { panic("a value was thrown away") }
 }
 
 fn Plain.value_of(edit self, expr: Expr, scope: Scope) -> Value {
@@ -118,13 +163,24 @@ fn Plain.value_of(edit self, expr: Expr, scope: Scope) -> Value {
     }
     :list(items, rest) => {
       first = @values_of(items, scope)
-      return :group(if rest is some(more) { first + @value_of(more, scope).parts() } else { first })
+      return :list(if rest is some(more) { first + @value_of(more, scope).items() } else { first })
     }
-    :tuple(items) => return :group(@values_of(items, scope))
-    :cue(effect, channel, time) => return :group(@values_of([effect, channel, time], scope))
-    :field(cue, field) => return @value_of(cue, scope).parts()[Int(field)].value
+    :tuple(items) => return :tuple(@values_of(items, scope))
+    :cue(a, b, c) => {
+      parts = (@value_of(a, scope), @value_of(b, scope), @value_of(c, scope))
+      (:text(effect), :number(channel), :time(time)) = parts else panic("not the parts of a cue")
+      return :cue(effect, channel, time)
+    }
+    :field(cue, field) => {
+      :cue(effect, channel, time) = @value_of(cue, scope) else panic("not a cue")
+      return match field {
+        :effect => :text(effect)
+        :channel => :number(channel)
+        :time => :time(time)
+      }
+    }
     :fire(cue) => @fire(expr.at, @value_of(cue, scope))
-    :negate(a) => return calculate(expr.at, :subtract, :number(0), @value_of(a, scope))
+    :negate(a) => return calculate(expr.at, :multiply, :number(-1), @value_of(a, scope))
     :invert(a) => return :truth(not @holds(a, scope))
     :binary(operator, a, b) => {
       return calculate(expr.at, operator, @value_of(a, scope), @value_of(b, scope))
@@ -138,7 +194,7 @@ fn Plain.value_of(edit self, expr: Expr, scope: Scope) -> Value {
       for statement in statements {
         match statement {
           :bind(pattern, _, value) => inner = bound(pattern, @value_of(value, inner), inner)
-          :run(action) => _ = @value_of(action, inner)
+          :run(action) => @perform(action, inner)
         }
       }
 
@@ -146,7 +202,10 @@ fn Plain.value_of(edit self, expr: Expr, scope: Scope) -> Value {
     }
     :branch(branches, otherwise) => {
       for branch in branches {
-        if @holds(branch.condition, scope) { return @value_of(branch.body, scope) }
+        if not @holds(branch.condition, scope) { continue }
+        if otherwise is not none { return @value_of(branch.body, scope) }
+        @perform(branch.body, scope)
+        break
       }
 
       if otherwise is some(body) { return @value_of(body, scope) }
@@ -162,17 +221,22 @@ fn Plain.value_of(edit self, expr: Expr, scope: Scope) -> Value {
     }
     :count(pattern, from, to, body) => {
       for n in @value_of(from, scope).number_in()..@value_of(to, scope).number_in() {
-        _ = @value_of(body, bound(pattern, :number(n), scope))
+        @perform(body, bound(pattern, :number(n), scope))
       }
     }
     :walk(pattern, items, body) => {
-      for item in @value_of(items, scope).parts() {
-        _ = @value_of(body, bound(pattern, item.value, scope))
+      for item in @value_of(items, scope).items() {
+        @perform(body, bound(pattern, item.value, scope))
       }
     }
   }
 
-  :group([])
+  :tuple([])
+}
+
+fn named(names: [Text], arguments: [Frozen<Value>]) -> Scope {
+  if names.size != arguments.size { panic("the wrong number of arguments") }
+  List.filled_by(names.size, index => (names[index], arguments[index]))
 }
 
 fn Plain.call(edit self, callee: Value, arguments: List<Frozen<Value>>) -> Value {
@@ -180,20 +244,15 @@ fn Plain.call(edit self, callee: Value, arguments: List<Frozen<Value>>) -> Value
   match callee {
     :function(index) => {
       function = functions.value[index]
-      scope = List.filled_by(arguments.size, i => (function.parameters[i].name, arguments[i]))
-      @value_of(function.body, scope)
+      @value_of(function.body, named(function.parameters.map(each => each.name), arguments))
     }
-    :closure(names, body, scope) => {
-      @value_of(body, scope + List.filled_by(arguments.size, i => (names[i], arguments[i])))
-    }
+    :closure(names, body, scope) => @value_of(body, scope + named(names, arguments))
     else => panic("not a function")
   }
 }
 
 fn Plain.fire(edit self, at: Size, cue: Value) {
-  parts = cue.parts()
-  :text(effect) = parts[0].value else panic("not a cue")
-  (channel, time) = (parts[1].number_in(), parts[2].number_in())
+  :cue(effect, channel, time) = cue else panic("not a cue")
   if time < 0 {
     fail Mistake { at, message: "this fires a cue before the show starts" }
   }

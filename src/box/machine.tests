@@ -86,6 +86,37 @@ test "a fault stops the show where the plain interpreter does" {
     == "no pattern here matches the value"
 }
 
+// Ways to fire an Int, a Time and a Bool named x, whatever its sign.
+const firings: List<Text> = [
+  `if x < 0 { fire "below" on -(x + 1) at 0s } else { fire "above" on x at 0s }`,
+  `if x < 0s { fire "below" on 0 at -(x + 1ms) } else { fire "above" on 0 at x }`,
+  `if x { fire "yes" on 0 at 0s }`,
+]
+
+test "every operator works on just the types that it should, and agrees at the extremes" {
+  numbers = ["0", "1", "(-1)", "7", "(-7)", "9223372036854775807", "(-9223372036854775807 - 1)"]
+  times = ["0s", "1ms", "(-7ms)", "9223372036854775807ms"]
+  operands = numbers[..] + times + ["true", "false", `"a"`, `"b"`, "[1]", "()"]
+  var accepted = 0
+  for operator in Operator.all {
+    for a in operands {
+      for b in operands {
+        // Only one way of firing the answer has the right type.
+        for firing in firings {
+          text = "show s \{ let x = {a} {operator.spelling} {b}; {firing} }"
+          _ = compiler.compile(text) catch _ { continue }
+          _ = checked_run(text)
+          accepted += 1
+        }
+      }
+    }
+  }
+
+  // Ints have 11 operators and times have 10. A time can also be multiplied by an Int on either
+  // side or divided by one, and Bools and texts have `==` and `!=`.
+  expect accepted == 11 * 7 * 7 + 10 * 4 * 4 + 3 * 7 * 4 + 2 * (2 * 2 + 2 * 2)
+}
+
 test "a peak is the frames, the arenas' headers and the values" {
   // The frame has a header of 2 and 5 registers. The arena has a header of 2, and a cue is 3.
   expect peak_words(`show s { fire "a" on 1 at 0s }`) == 7 + 2 + 3
