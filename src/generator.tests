@@ -1,27 +1,43 @@
-// Writes random well-typed programs that always end. They're dense in what's hard for region
-// inference: closures that escape, values that meet in branches, generic functions and recursion.
+// Writes random well-typed programs that always end. They use all of the language, and are dense in
+// what's hard for region inference: closures that escape, values that meet in branches, generic
+// functions and recursion. No Int or Time that's kept is negative or large, so none of them faults.
 import random
+import ./lexer { Mark }
 
-type Shape = int | cue | variable | list(Shape) | pair(Shape, Shape) | function(Shape, Shape)
+type Shape =
+  | int
+  | time
+  | bool
+  | text
+  | cue
+  | variable
+  | list(Shape)
+  | tuple(List<Shape>)
+  | function(List<Shape>, Shape)
+
+fn written_all(shapes: [Shape]) -> Text { shapes.map(shape => shape.written()).join(", ") }
 
 fn Shape.written(self) -> Text {
   match self {
     :int => "Int"
+    :time => "Time"
+    :bool => "Bool"
+    :text => "Text"
     :cue => "Cue"
     :variable => "a"
     :list(item) => "[{item.written()}]"
-    :pair(a, b) => "({a.written()}, {b.written()})"
-    :function(from, to) => "(fn({from.written()}) -> {to.written()})"
+    :tuple(parts) => "({written_all(parts)})"
+    :function(from, to) => "(fn({written_all(from)}) -> {to.written()})"
   }
 }
 
 fn Shape.given(self, argument: Shape) -> Shape {
   match self {
-    :int | :cue => self
+    :int | :time | :bool | :text | :cue => self
     :variable => argument
     :list(item) => :list(item.given(argument))
-    :pair(a, b) => :pair(a.given(argument), b.given(argument))
-    :function(from, to) => :function(from.given(argument), to.given(argument))
+    :tuple(parts) => :tuple(parts.map(part => part.given(argument)))
+    :function(from, to) => :function(from.map(part => part.given(argument)), to.given(argument))
   }
 }
 
@@ -41,15 +57,17 @@ data Signature { first: Shape, second: Shape, result: Shape }
 
 type Generator {
   rng: random.Rng,
+  has_few_types: Bool,  // With fewer types, more values meet, and so share regions.
   signatures: List<Signature> = [],
-  locals: List<(Text, Shape)> = [],
+  locals: List<(Text, Shape)> = [],  // including those that are hidden
   names: Int = 0,
   is_generic: Bool = true,
   may_call: Bool = false,
 }
 
 pub fn program(seed: u64) -> Text {
-  var generator = Generator { rng: random.new(seed) }, text = "{library}\n"
+  var generator = Generator { rng: random.new(seed), has_few_types: seed % 2 == 0 }
+  var text = "{library}\n"
   for _ in 0..3 {
     (first, second, result) = (generator.shape(2), generator.shape(2), generator.shape(2))
     generator.signatures.push(Signature { first, second, result })
@@ -71,30 +89,96 @@ pub fn program(seed: u64) -> Text {
   generator.is_generic = false
   text.add("show s \{\n  let fuel = 3\n")
   for _ in 0..5 { text.add("  {generator.statement(3)}\n") }
-  for (name, shape) in copy generator.locals { text.add("  {generator.inspect(name, shape)}\n") }
+  for (name, shape) in generator.visible() { text.add("  {generator.inspect(name, shape)}\n") }
   text + "}\n"
 }
 
 fn Generator.shape(edit self, depth: Int) -> Shape {
+  if not @has_few_types and @rng.chance(0.25) {
+    scalars: List<Shape> = [:time, :bool, :text, :tuple([])]
+    return scalars[@rng.below(scalars.size)]
+  }
+
   match @rng.below(if depth == 0 { 4 } else { 10 }) {
     0 => :int
     1 if @is_generic => :variable
     1..=3 => :cue
     4 | 5 => :list(@shape(depth - 1))
-    6 => :pair(@shape(depth - 1), @shape(depth - 1))
-    else => :function(@shape(depth - 1), @shape(depth - 1))
+    6 => :tuple(@shapes(@rng.between(2, 3), depth - 1))
+    else => {
+      count = if @has_few_types or @rng.chance(0.3) { 1 } else { @rng.below(4) }
+      :function(@shapes(count, depth - 1), @shape(depth - 1))
+    }
   }
 }
 
-fn Generator.bind(edit self, shape: Shape) -> Text {
+fn Generator.shapes(edit self, count: Size, depth: Int) -> List<Shape> {
+  List.filled_by(count, _ => @shape(depth))
+}
+
+fn Generator.one_of(edit self, words: Str) -> Text {
+  choices = words.words().list()
+  choices[@rng.below(choices.size)]
+}
+
+fn Generator.has_local(self, name: Str, since: Size = 0) -> Bool {
+  @locals[since..].any(local => local.0 == name)
+}
+
+fn Generator.visible(self) -> List<(Text, Shape)> {
+  var found = List<(Text, Shape)>()
+  for index, local in @locals {
+    if not @has_local(local.0, since: index + 1) { found.push(local) }
+  }
+
+  found
+}
+
+// Names a value, at times hiding an older name or the function `same`. The names since `mark` are
+// in the same pattern, so they have to differ.
+fn Generator.bind(edit self, shape: Shape, mark: Size) -> Text {
   @names += 1
-  name = "v{@names}"
+  var name = "v{@names}"
+  if @rng.chance(0.15) {
+    older = if @rng.chance(0.2) { "same" } else { @rng.choice(@locals)?.0 else "same" }
+    if older != "any" and not @has_local(older, since: mark) { name = older }
+  }
+
   @locals.push((name, shape))
   name
 }
 
+// A pattern, whose names come into scope. Unless it `may_miss`, it matches every value.
+fn Generator.pattern(edit self, shape: Shape, mark: Size, may_miss: Bool) -> Text {
+  if @rng.chance(0.1) { return "_" }
+  if @rng.chance(0.25) { return @bind(shape, mark) }
+  match shape {
+    :tuple(parts) => "({parts.map(part => @pattern(part, mark, may_miss)).join(", ")})"
+    :list(item) if may_miss => {
+      var items = List.filled_by(@rng.below(3), _ => @pattern(item, mark, may_miss))
+      if not items.is_empty() and @rng.chance(0.7) {
+        items.push("..{@pattern(shape, mark, @rng.chance(0.2))}")
+      }
+
+      "[{items.join(", ")}]"
+    }
+    :int | :time | :bool | :text if may_miss => @literal(shape)
+    else => @bind(shape, mark)
+  }
+}
+
+// There are few, so that they're often equal.
+fn Generator.literal(edit self, shape: Shape) -> Text {
+  @one_of(match shape {
+    :int => "0 1 2 3 17 42"
+    :time => "0s 1s 1s 2s 250ms 1.5s 0.05m"
+    :bool => "true false"
+    else => `"red" "gold" "blue" ""`
+  })
+}
+
 fn Generator.let(edit self, shape: Shape, value: Str) -> Text {
-  "let {@bind(shape)}: {shape.written()} = {value}"
+  "let {@bind(shape, @locals.size)}: {shape.written()} = {value}"
 }
 
 // A statement that reads all of a value, and fires what it finds.
@@ -102,17 +186,21 @@ fn Generator.inspect(edit self, value: Str, shape: Shape) -> Text {
   mark = @locals.size
   text = match shape {
     :int => "fire \"int\" on {value} at 1s"
+    :time => "fire \"time\" on 0 at {value}"
+    :bool => "if {value} \{ fire \"true\" on 0 at 1s }"
+    :text => "fire {value} on 0 at 1s"
     :cue => "fire {value}"
     :variable => "()"
     :list(item) => {
-      name = @bind(item)
+      name = @bind(item, mark)
       "for {name} in {value} \{ {@inspect(name, item)} }"
     }
-    :pair(a, b) => {
-      (left, right) = (@bind(a), @bind(b))
-      "\{ let ({left}, {right}) = {value}; {@inspect(left, a)}; {@inspect(right, b)} }"
+    :tuple(parts) => {
+      names = parts.map(part => @bind(part, mark))
+      reads = List.filled_by(parts.size, index => @inspect(names[index], parts[index]))
+      "\{ let ({names.join(", ")}) = {value}; {reads.join("; ")} }"
     }
-    :function(from, to) => @inspect("{value}({@value(from, 0)})", to)
+    :function(from, to) => @inspect("{value}({@values(from, 0)})", to)
   }
 
   @locals.truncate(mark)
@@ -121,31 +209,46 @@ fn Generator.inspect(edit self, value: Str, shape: Shape) -> Text {
 
 // A statement, which may leave new names in scope.
 fn Generator.statement(edit self, depth: Int) -> Text {
-  choice = @rng.below(8)
+  choice = @rng.below(10)
   if choice < 2 and @may_call {
     index = @rng.below(@signatures.size)
     (callee, argument) = (copy @signatures[index], @shape(1))
-    shapes = [argument, callee.first.given(argument), callee.second.given(argument)]
-    arguments = shapes.map(shape => @value(shape, depth - 1)).join(", ")
+    arguments =
+      @values([argument, callee.first.given(argument), callee.second.given(argument)], depth - 1)
     return @let(callee.result.given(argument), "f{index}(fuel - 1, {arguments})")
   }
 
-  if choice < 6 and @rng.choice(@locals) is some((name, shape)) {
+  if choice < 6 and @rng.choice(@visible()) is some((name, shape)) {
     match shape {
-      :function(from, to) => return @let(to, "{name}({@value(from, depth - 1)})")
-      :pair(a, b) => return "let ({@bind(a)}, {@bind(b)}) = {name}"
-      :list(item) if choice < 4 => {
-        mark = @locals.size
-        text = "for {@bind(item)} in {name} \{ {@statement(depth - 1)}; {@statement(depth - 1)} }"
-        @locals.truncate(mark)
-        return text
-      }
+      :function(from, to) => return @let(to, "{name}({@values(from, depth - 1)})")
+      :tuple(_) => return "let {@pattern(shape, @locals.size, false)} = {name}"
+      :list(item) if choice < 4 => return @for_loop(item, name, depth)
       else => return @inspect(name, shape)
     }
   }
 
+  if choice == 8 and depth > 0 {
+    return @for_loop(:int, "{@value(:int, 0)} % 2..{@value(:int, depth - 1)} % 4", depth)
+  }
+
+  if choice == 9 and depth > 0 {
+    return "if {@value(:bool, depth - 1)} {@body(@locals.size, depth)}"
+  }
+
   shape = @shape(2)
   @let(shape, @value(shape, depth - 1))
+}
+
+fn Generator.for_loop(edit self, item: Shape, source: Str, depth: Int) -> Text {
+  mark = @locals.size
+  "for {@pattern(item, mark, false)} in {source} {@body(mark, depth)}"
+}
+
+// A block of statements, which ends the scope of the names since `mark`.
+fn Generator.body(edit self, mark: Size, depth: Int) -> Text {
+  text = "\{ {@statement(depth - 1)}; {@statement(depth - 1)} }"
+  @locals.truncate(mark)
+  text
 }
 
 // An expression of the given type.
@@ -156,28 +259,42 @@ fn Generator.value(edit self, shape: Shape, depth: Int) -> Text {
   text
 }
 
+fn Generator.values(edit self, shapes: [Shape], depth: Int) -> Text {
+  shapes.map(shape => @value(shape, depth)).join(", ")
+}
+
 fn Generator.local(edit self, shape: Shape) -> Text? {
-  @rng.choice(@locals.filter(local => local.1 == shape))?.0
+  @rng.choice(@visible().filter(local => local.1 == shape))?.0
 }
 
 fn Generator.compound(edit self, shape: Shape, depth: Int) -> Text {
-  match @rng.below(12) {
+  match @rng.below(13) {
     0..=3 => "\{ {@statement(depth)}; {@statement(depth)}; {@value(shape, depth)} }"
     4 | 5 => {
-      (condition, yes, no) = (@value(:int, depth), @value(shape, depth), @value(shape, depth))
-      "(if {condition} % 2 == 0 \{ {yes} } else \{ {no} })"
+      branches = List.filled_by(if @rng.chance(0.2) { 2 } else { 1 }, _ => {
+        "if {@value(:bool, depth)} \{ {@value(shape, depth)} }"
+      })
+
+      "({branches.join(" else ")} else \{ {@value(shape, depth)} })"
     }
-    6 => {
-      item = @shape(1)
-      subject = @let(:list(item), @value(:list(item), depth))
-      (name, otherwise) = (copy @locals[@locals.size - 1].0, @value(shape, depth))
-      pattern = "[{@bind(item)}, {if @rng.chance(0.3) { "_, " } else { "" }}..{@bind(:list(item))}]"
-      "\{ {subject}; match {name} \{ {pattern} => {@value(shape, depth)}, _ => {otherwise} } }"
-    }
-    7 => @by_library(shape, depth)
-    8 if @may_call => @by_call(shape, depth) else @built(shape, depth)
+    6 => @by_match(:list(@shape(1)), shape, depth)
+    7 => @by_match(@shape(1), shape, depth)
+    8 => @by_library(shape, depth)
+    9 if @may_call => @by_call(shape, depth) else @built(shape, depth)
     else => @built(shape, depth)
   }
+}
+
+fn Generator.by_match(edit self, subject: Shape, shape: Shape, depth: Int) -> Text {
+  binding = @let(subject, @value(subject, depth))
+  (name, mark, last) = (copy @locals[@locals.size - 1].0, @locals.size, @rng.between(1, 2))
+  var arms = List<Text>()
+  for index in 0..=last {
+    arms.push("{@pattern(subject, mark, index < last)} => {@value(shape, depth)}")
+    @locals.truncate(mark)
+  }
+
+  "\{ {binding}; match {name} \{ {arms.join(", ")} } }"
 }
 
 // A call whose result is the value, so that it may be a tail call.
@@ -189,43 +306,95 @@ fn Generator.by_call(edit self, shape: Shape, depth: Int) -> Text? {
     @signatures[index].first.given(argument),
     @signatures[index].second.given(argument),
   ]
-  "f{index}(fuel - 1, {shapes.map(each => @value(each, depth)).join(", ")})"
+  "f{index}(fuel - 1, {@values(shapes, depth)})"
 }
 
 fn Generator.by_library(edit self, shape: Shape, depth: Int) -> Text {
   (other, is_first) = (@shape(1), @rng.chance(0.6))
   match shape {
-    :list(item) if is_first =>
-      "map({@value(:list(other), depth)}, {@value(:function(other, item), depth)})"
-    :list(_) => "join({@value(shape, depth)}, {@value(shape, depth)})"
-    :function(from, to) if is_first => {
-      "chain({@value(:function(from, other), depth)}, {@value(:function(other, to), depth)})"
+    :list(item) if is_first => "map({@values([:list(other), :function([other], item)], depth)})"
+    :list(_) => "join({@values([shape, shape], depth)})"
+    :function([from], to) if is_first => {
+      "chain({@values([:function([from], other), :function([other], to)], depth)})"
     }
-    :function(from, to) => if from == to { "same" } else { "always({@value(to, depth)})" }
-    else => "{@value(:function(other, shape), depth)}({@value(other, depth)})"
+    :function([from], to) if from == to and not @has_local("same") => "same"
+    :function([_], to) => "always({@value(to, depth)})"
+    else => {
+      from = @shapes(@rng.below(3), 1)
+      "{@value(:function(from, shape), depth)}({@values(from, depth)})"
+    }
   }
 }
 
+// An expression whose outermost form is particular to its type.
 fn Generator.built(edit self, shape: Shape, depth: Int) -> Text {
   match shape {
-    :int => if @local(:cue) is some(cue) {
-      "(({cue}.channel + {@rng.below(9)}) % 50)"
-    } else {
-      "{@rng.below(50)}"
+    :int | :time | :bool if depth > 0 => @calculated(shape, depth - 1)
+    :int | :time | :text if @rng.chance(0.7) and @local(:cue) is some(cue) => {
+      "{cue}.{if shape is :int { "channel" } else if shape is :time { "time" } else { "effect" }}"
     }
-    :cue => "(\"e{@rng.below(9)}\" on {@value(:int, depth)} at {@rng.below(4)}s)"
+    :bool if @rng.chance(0.7) => @calculated(shape, 0)
+    :int | :time | :bool | :text => @literal(shape)
+    :cue => "({@value(:text, 0)} on {@value(:int, depth)} at {@value(:time, depth - 1)})"
     :variable => "any"
     :list(item) => {
       var items = List.filled_by(@rng.below(3), _ => @value(item, depth))
       if depth > 0 and @rng.chance(0.4) { items.push("..{@value(shape, depth - 1)}") }
       "[{items.join(", ")}]"
     }
-    :pair(a, b) => "({@value(a, depth)}, {@value(b, depth)})"
+    :tuple(parts) => "({@values(parts, depth)})"
     :function(from, to) => {
       mark = @locals.size
-      text = "fn({@bind(from)}: {from.written()}) \{ {@value(to, depth)} }"
+      parameters = from.map(each => {
+        "{if @rng.chance(0.1) { "_" } else { @bind(each, mark) }}: {each.written()}"
+      })
+
+      text = "fn({parameters.join(", ")}) \{ {@value(to, depth)} }"
       @locals.truncate(mark)
       text
     }
   }
+}
+
+// An Int, a Time or a Bool that's made by operators. A divisor is never 0, and an answer is brought
+// back into range.
+fn Generator.calculated(edit self, shape: Shape, depth: Int) -> Text {
+  if shape is :bool { return @condition(depth) }
+  (unit, bound) = if shape is :int { ("", "50") } else { ("ms", "4s") }
+  answer = match @rng.below(6) {
+    0 => "{@value(shape, depth)} {@one_of("+ -")} {@value(shape, depth)}"
+    1 => "-{@value(shape, depth)} * {@value(:int, depth)}"
+    2 => "{@value(:int, depth)} * {@value(shape, depth)}"
+    3 => "({@value(shape, depth)} - 9{unit}) % ({@value(shape, depth)} + 1{unit})"
+    4 if shape is :int => "{@value(:time, depth)} / ({@value(:time, depth)} + 1ms)"
+    else => "({@value(shape, depth)} - 9{unit}) / ({@value(:int, depth)} + 1)"
+  }
+
+  "((({answer}) % {bound} + {bound}) % {bound})"
+}
+
+fn Generator.condition(edit self, depth: Int) -> Text {
+  (operand, operator): (Shape, Text) = match @rng.below(8) {
+    0 => return "(not {@value(:bool, depth)})"
+    1 | 2 => (:bool, @one_of("and or and or == !="))
+    3 => (:text, @one_of("== !="))
+    4 => (:time, @one_of("== != < <= > >="))
+    else => (:int, @one_of("== != < <= > >="))
+  }
+
+  "({@value(operand, depth)} {operator} {@value(operand, depth)})"
+}
+
+test "the programs use every keyword and mark, and the forms that marks don't show" {
+  texts = List.filled_by(40, seed => program(u64(seed)).trim_prefix(library).replace("\n", " "))
+  var unused = Set.of(Mark.all)
+  for text in texts {
+    for token in lexer.tokenize(text) {
+      if token.kind is :mark(mark) { _ = unused.swap_remove(mark) }
+    }
+  }
+
+  expect unused.is_empty()
+  form = each(" % 2..", " else if ", "42 =>", `"gold" =>`, "fn() \{", "let x:", "let same:", "+ 4s")
+  expect texts.any(text => text.contains(form))
 }

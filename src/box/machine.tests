@@ -164,11 +164,11 @@ test "a random program fires what the plain interpreter does, and reads nothing 
 test "a fixed set of random programs agree too, and fire plenty of cues" {
   set_time_limit(120s)
   var cues = 0
-  for seed in 0..300 {
+  for seed in 0..600 {
     cues += checked_run(generator.program(u64(seed))).cut(' ').0.to_int() else panic("a fault")
   }
 
-  expect cues > 3000
+  expect cues > 6000
 }
 
 test "the sample finale fires the same cues either way, and streaming holds far less" {
