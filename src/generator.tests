@@ -63,10 +63,41 @@ type Generator {
   names: Int = 0,
   is_generic: Bool = true,
   may_call: Bool = false,
+  omits_types: Bool = false,
+  values_made: Size = 0,
+  slip_at: Size? = none,  // which value is to have the wrong type
+}
+
+fn Generator.new(seed: u64) -> Generator {
+  Generator { rng: random.new(seed), has_few_types: seed % 2 == 0 }
 }
 
 pub fn program(seed: u64) -> Text {
-  var generator = Generator { rng: random.new(seed), has_few_types: seed % 2 == 0 }
+  var generator = Generator.new(seed)
+  write(edit generator)
+}
+
+// A program in which one value, which comes after a tab, has a type that's only close to the right
+// one. It may still be well typed, as when the value is `[]`.
+pub fn program_with_slip(seed: u64) -> Text {
+  var counter = Generator.new(seed)
+  _ = write(edit counter)
+  var generator = Generator {
+    ..Generator.new(seed),
+    slip_at: counter.rng.below(counter.values_made),
+  }
+
+  write(edit generator)
+}
+
+// A program that leaves the types of most names to be inferred. The checker may refuse it, since it
+// takes an operand that it knows nothing about for an Int.
+pub fn program_without_types(seed: u64) -> Text {
+  var generator = Generator { ..Generator.new(seed), omits_types: true }
+  write(edit generator)
+}
+
+fn write(edit generator: Generator) -> Text {
   var text = "{library}\n"
   for _ in 0..3 {
     (first, second, result) = (generator.shape(2), generator.shape(2), generator.shape(2))
@@ -114,6 +145,28 @@ fn Generator.shape(edit self, depth: Int) -> Shape {
 
 fn Generator.shapes(edit self, count: Size, depth: Int) -> List<Shape> {
   List.filled_by(count, _ => @shape(depth))
+}
+
+// A type that differs from this one in one place.
+fn Generator.near(edit self, shape: Shape) -> Shape {
+  match shape {
+    :int => if @rng.chance(0.5) { :time } else { :bool }
+    :time | :bool | :text => :int
+    :cue => if @is_generic and @rng.chance(0.5) { :variable } else { :tuple([:text, :int, :time]) }
+    :variable | :tuple([]) => :cue
+    :list(item) => if @rng.chance(0.7) { :list(@near(item)) } else { :tuple([item, shape]) }
+    :tuple(parts) => :tuple(@near_all(parts, fewest: 2))
+    :function(from, to) if @rng.chance(0.6) => :function(@near_all(from, fewest: 0), to)
+    :function(from, to) => :function(from, @near(to))
+  }
+}
+
+fn Generator.near_all(edit self, take shapes: List<Shape>, fewest: Size) -> List<Shape> {
+  index = @rng.below(shapes.size + 1)
+  if index == shapes.size { return shapes + [@shape(0)] }
+  if shapes.size > fewest and @rng.chance(0.5) { return copy shapes[..shapes.size - 1] }
+  shapes[index] = @near(shapes[index])
+  shapes
 }
 
 fn Generator.one_of(edit self, words: Str) -> Text {
@@ -177,8 +230,12 @@ fn Generator.literal(edit self, shape: Shape) -> Text {
   })
 }
 
+fn Generator.annotation(edit self, shape: Shape) -> Text {
+  if @omits_types and @rng.chance(0.8) { "" } else { ": {shape.written()}" }
+}
+
 fn Generator.let(edit self, shape: Shape, value: Str) -> Text {
-  "let {@bind(shape, @locals.size)}: {shape.written()} = {value}"
+  "let {@bind(shape, @locals.size)}{@annotation(shape)} = {value}"
 }
 
 // A statement that reads all of a value, and fires what it finds.
@@ -190,7 +247,7 @@ fn Generator.inspect(edit self, value: Str, shape: Shape) -> Text {
     :bool => "if {value} \{ fire \"true\" on 0 at 1s }"
     :text => "fire {value} on 0 at 1s"
     :cue => "fire {value}"
-    :variable => "()"
+    :variable => "let _ = {value}"
     :list(item) => {
       name = @bind(item, mark)
       "for {name} in {value} \{ {@inspect(name, item)} }"
@@ -253,6 +310,8 @@ fn Generator.body(edit self, mark: Size, depth: Int) -> Text {
 
 // An expression of the given type.
 fn Generator.value(edit self, shape: Shape, depth: Int) -> Text {
+  @values_made += 1
+  if @slip_at == @values_made - 1 { return "\t{@value(@near(shape), depth)}" }
   mark = @locals.size
   text = if depth <= 0 { @local(shape) else @built(shape, 0) } else { @compound(shape, depth - 1) }
   @locals.truncate(mark)
@@ -346,7 +405,7 @@ fn Generator.built(edit self, shape: Shape, depth: Int) -> Text {
     :function(from, to) => {
       mark = @locals.size
       parameters = from.map(each => {
-        "{if @rng.chance(0.1) { "_" } else { @bind(each, mark) }}: {each.written()}"
+        "{if @rng.chance(0.1) { "_" } else { @bind(each, mark) }}{@annotation(each)}"
       })
 
       text = "fn({parameters.join(", ")}) \{ {@value(to, depth)} }"

@@ -23,15 +23,26 @@ type Scope = List<(Text, Frozen<Value>)>
 // A time, a channel and an effect.
 pub type Firing = (Int, Int, Text)
 
-type Plain { functions: Frozen<List<Function>>, fired: List<Firing> = [] }
+pub type Ending = finished(schedule: List<Firing>) | faulted(Mistake) | unfinished
 
-// Runs the last show in a well-typed program, and returns its cues in order of time.
-pub fn schedule_of(text: Str) -> List<Firing> {
+type Plain { functions: Frozen<List<Function>>, steps_left: Size?, fired: List<Firing> = [] }
+data OutOfSteps {}
+
+// Runs the last show in a well-typed program. A schedule is in order of time.
+pub fn ending_of(text: Str, max_steps: Size?) -> Ending {
   functions = Frozen.of(parser.parse(text).functions)
   show = functions.value.last_where(each => each.is_show) else panic("there's no show")
-  var plain = Plain { functions }
-  plain.perform(show.body, [])
-  plain.fired.sorted_by(firing => firing.0)
+  var plain = Plain { functions, steps_left: max_steps }
+  plain.perform(show.body, []) catch e {
+    return if e is Mistake(mistake) { :faulted(mistake) } else { :unfinished }
+  }
+
+  :finished(plain.fired.sorted_by(firing => firing.0))
+}
+
+pub fn schedule_of(text: Str) -> List<Firing> {
+  :finished(schedule) = ending_of(text, none) else panic("the show didn't finish")
+  schedule
 }
 
 fn literal_value(literal: Literal) -> Value {
@@ -154,6 +165,9 @@ fn Plain.perform(edit self, expr: Expr, scope: Scope) {
 }
 
 fn Plain.value_of(edit self, expr: Expr, scope: Scope) -> Value {
+  max_depth 2000
+
+  if @steps_left is some(steps) { @steps_left = Size.of(steps - 1) else fail OutOfSteps {} }
   match expr.form {
     :literal(literal) => return literal_value(literal)
     :name(name) => {
@@ -276,4 +290,9 @@ test "the plain interpreter sorts cues by time, and keeps the order of a tie" {
     }
     `
   expect schedule_of(text) == [(500, 0, "y"), (1000, 9, "a"), (1000, 18, "b"), (1500, 0, "x")]
+}
+
+test "the plain interpreter gives up on a show that never ends" {
+  expect ending_of(`fn f() { f() } show s { f() }`, each(100, 1_000_000)) == :unfinished
+  expect ending_of(`show s { for _ in 0..1000000000000 {} }`, 100) == :unfinished
 }

@@ -1,31 +1,7 @@
 import ../compiler
 import ../generator
 import ../plain
-
-fn last_show(program: Code) -> Size {
-  program.routines.find_last_where(routine => routine.kind is :show) else panic("there's no show")
-}
-
-// Runs the last show in a text, and checks it against the plain interpreter and the rules about
-// memory. Returns how many cues it fired, or what stopped it.
-fn checked_run(text: Str) -> Text {
-  program = compiler.compile(text)
-  show = last_show(program)
-  run = rehearse(program, show, memory.max_words)
-  expected = plain.schedule_of(text) catch mistake {
-    expect run.outcome == :faulted(mistake)
-    return mistake.message
-  }
-
-  :finished(schedule) = run.outcome else panic("the box stopped: {run.outcome}")
-  expect schedule.map(cue => (cue.time, cue.channel, program.texts[cue.effect])) == expected
-
-  // Everything was given back, and the peak is the very smallest box that the show fits in.
-  expect run.meter.total == 0
-  expect rehearse(program, show, run.meter.peak).outcome == run.outcome
-  expect rehearse(program, show, run.meter.peak - 1).outcome is :out_of_memory(_)
-  "{schedule.size} cues"
-}
+import ../trial { checked_run, last_show }
 
 fn peak_words(text: Str) -> Int {
   program = compiler.compile(text)
@@ -105,7 +81,7 @@ test "every operator works on just the types that it should, and agrees at the e
         for firing in firings {
           text = "show s \{ let x = {a} {operator.spelling} {b}; {firing} }"
           _ = compiler.compile(text) catch _ { continue }
-          _ = checked_run(text)
+          expect checked_run(text) != "unfinished"
           accepted += 1
         }
       }

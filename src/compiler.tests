@@ -1,0 +1,142 @@
+// The later passes trust the checker. So these tests give it programs that are nearly right, and
+// each has to be refused with a message or else run just as the plain interpreter does.
+import random
+import scan
+import ./generator
+import ./lexer { Kind, Token }
+import ./listing
+import ./source { Mistake }
+import ./trial
+
+type Verdict = refused(Mistake) | ran | faulted | unfinished | no_show
+
+fn verdict(text: Str, max_steps: Size? = none) -> Verdict {
+  program = compile(text) catch mistake {
+    expect source.describe(mistake, "a.fuse", text).contains(": {mistake.message}\n")
+    return :refused(mistake)
+  }
+
+  _ = listing.listing(program, scan.LineIndex.new(text))
+  if not program.routines.any(routine => routine.kind is :show) { return :no_show }
+  ending = trial.checked_run(text, max_steps)
+  if ending == "unfinished" {
+    :unfinished
+  } else if ending.ends_with(" cues") {
+    :ran
+  } else {
+    :faulted
+  }
+}
+
+fn slip_verdict(seed: u64) -> Verdict {
+  text = generator.program_with_slip(seed)
+  slip = text.find('\t') else panic("there's no slip")
+  found = verdict(text)
+  if found is :refused(mistake) {
+    expect scan.position(text, mistake.at).line == scan.position(text, slip).line
+    expect lexer.tokenize(text).any(token => token.at == mistake.at)
+  }
+
+  found
+}
+
+test "a value of nearly the right type is reported on its own line, or does no harm" (seed: u64) {
+  expect slip_verdict(seed) is :refused(_) | :ran | :faulted
+}
+
+test "most of a fixed set of such slips are refused" {
+  set_time_limit(120s)
+  verdicts = List.filled_by(600, seed => slip_verdict(u64(seed)))
+  expect verdicts.all(each => each is :refused(_) | :ran | :faulted)
+  expect verdicts.count(each => each is :refused(_)) > 540
+}
+
+test "a program whose types are inferred runs as the plain interpreter does" (seed: u64) {
+  expect verdict(generator.program_without_types(seed)) is :refused(_) | :ran
+}
+
+test "a random program that takes over 100,000 steps is run to its end" {
+  expect verdict(generator.program_without_types(4674362211713399397)) is :ran
+}
+
+test "most of a fixed set of programs whose types are inferred are accepted" {
+  set_time_limit(120s)
+  verdicts = List.filled_by(200, seed => verdict(generator.program_without_types(u64(seed))))
+  expect verdicts.all(each => each is :refused(_) | :ran)
+  expect verdicts.count(each => each is :ran) > 100
+}
+
+// Words that are easily written for one another.
+const families: List<Text> = [
+  "0 1 2 50 9223372036854775807 1ms 2s 9223372036854775807ms",
+  "+ - * / %",
+  "== != < <= > >=",
+  "and or",
+  "true false",
+  "effect channel time",
+  "Int Time Bool Text Cue a",
+]
+
+// A word to mistake for the one at `index`: one of its family, or a name from nearby.
+fn look_alike(edit rng: random.Rng, tokens: [Token], words: [Text], index: Size) -> Text? {
+  key: Text = if tokens[index].kind is :number(_) | :time(_) { "0" } else { words[index] }
+  if families.first_where(family => family.words().has(key)) is some(family) {
+    return try rng.choice(family.words().map(word => copy word))
+  }
+
+  other = max(index - rng.below(40), 0)
+  if tokens[index].kind is :name(_) and tokens[other].kind is :name(_) {
+    words[other]
+  } else {
+    none
+  }
+}
+
+// Changes a token or two, as a slip of the hand might.
+fn mistyped(text: Str, edit rng: random.Rng) -> Text {
+  tokens = lexer.tokenize(text)
+  count = tokens.size - 1
+  pieces = List.filled_by(count, index => copy text[tokens[index].at..tokens[index + 1].at])
+  words = pieces.map(piece => copy piece.cut('#').0.trim_end())
+  var edited = copy words
+  is_subtle = rng.chance(0.8)
+  while edited == words {
+    (index, other) = (rng.below(count), rng.below(count))
+    match if is_subtle { 0 } else { rng.between(1, 4) } {
+      0 => if look_alike(edit rng, tokens, words, index) is some(word) { edited[index] = word }
+      1 => edited[index] = ""
+      2 => edited[index] = words[other]
+      3 => edited[index] = "{words[other]} {words[index]}"
+      else => edited.swap(index, min(index + 1, count - 1))
+    }
+  }
+
+  List.filled_by(count, index => edited[index] + pieces[index][words[index].size..]).join("")
+}
+
+const opener: Str = embed "../shows/opener.fuse"
+const finale: Str = embed "../shows/finale.fuse"
+
+fn typo_verdict(seed: u64) -> Verdict {
+  var rng = random.new(seed)
+  original: Text = match rng.below(8) {
+    0 => opener
+    1 => finale.replace("30", "2")
+    else => generator.program(seed)
+  }
+
+  verdict(mistyped(original, edit rng), max_steps: 100_000)
+}
+
+test "a mistyped program is refused, or runs as the plain interpreter does" (seed: u64) {
+  _ = typo_verdict(seed)
+}
+
+test "of a fixed set of mistyped programs, plenty are refused, plenty run and some fault" {
+  set_time_limit(120s)
+  verdicts = List.filled_by(1000, seed => typo_verdict(u64(seed)))
+  expect verdicts.count(each => each is :refused(_)) > 300
+  expect verdicts.count(each => each is :ran) > 200
+  expect verdicts.count(each => each is :faulted) > 2
+  expect verdicts.count(each => each is :unfinished) < 20
+}
