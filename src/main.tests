@@ -1,5 +1,9 @@
 // These tests run the real main on a simulated machine.
 import server/scenarios { CommandResult, run_command }
+import ./generator
+import ./plain
+import ./recount
+import ./trial
 
 const opener: Str = embed "../shows/opener.fuse"
 
@@ -48,6 +52,31 @@ test "a rehearsal prints the schedule, and the peak by region" with scenarios {
     expect run_command("rehearse a.fuse") == CommandResult { stdout: "{expected}\n" }
     expect not run_command("rehearse a.fuse --summary").stdout.contains("gold comet")
     expect run_command("check a.fuse") == CommandResult {}
+  })
+}
+
+test "a random show prints the plain interpreter's schedule and the second count's rows" (seed: u64)
+    with scenarios {
+  text = generator.program(seed)
+  (program, schedule) = (compiler.compile(text), plain.schedule_of(text))
+  rows = recount.rows(program, trial.last_show(program), 1 << 30, text)
+  peak = rows.sum(row => row.at_peak)
+  with_file(text, () => {
+    run = run_command("rehearse a.fuse --memory {peak}")
+    expect run.exit_code == 0 and run.stderr == ""
+    parts = run.stdout.split_text("\n\n").list()
+    expect parts.size == if schedule.is_empty() { 3 } else { 4 }
+
+    // These shows are all over within a minute.
+    cues = schedule.map(((time, channel, effect)) => {
+      "  0:{(time / 1000).zero_pad(2)}.{(time % 1000).zero_pad(3)}{"{channel}".pad_start(9)}  {effect}"
+    })
+
+    if not cues.is_empty() { expect parts[1].lines()[1..].join("\n") == cues.join("\n") }
+    trial.check_table(parts[parts.size - 2], rows)
+    expect parts[parts.size - 1].starts_with("s fires {schedule.size.with_commas()} cue")
+    expect parts[parts.size - 1].ends_with("Its peak memory is {peak.with_commas()} bytes.\n")
+    expect run_command("rehearse a.fuse --memory {peak - 1}").exit_code == 3
   })
 }
 

@@ -1,9 +1,13 @@
 // Runs a program on the box, and holds the run against everything that can judge it.
+import scan
 import ./box/code { Code }
 import ./box/machine { rehearse }
 import ./box/memory
+import ./box/meter { Meter }
 import ./compiler
 import ./plain
+import ./recount { Row }
+import ./report
 
 pub fn last_show(program: Code) -> Size {
   program.routines.find_last_where(routine => routine.kind is :show) else panic("there's no show")
@@ -32,5 +36,31 @@ pub fn checked_run(text: Str, max_steps: Size? = none) -> Text {
   expect run.meter.total == 0
   expect rehearse(program, show, run.meter.peak).outcome == run.outcome
   expect rehearse(program, show, run.meter.peak - 1).outcome is :out_of_memory(_)
+
+  // A second count gives the rows that are printed, even in a box that's too small.
+  check_rows(program, text, run.meter, 8 * memory.max_words)
+  half = run.meter.peak / 2
+  check_rows(program, text, rehearse(program, show, half).meter, 8 * half)
   "{schedule.size} cues"
 }
+
+fn check_rows(program: Code, text: Str, meter: Meter, box_bytes: Int) {
+  counted = recount.rows(program, last_show(program), box_bytes, text)
+  expect 8 * meter.peak == counted.sum(row => row.at_peak)
+  check_table(report.breakdown(program, meter, scan.LineIndex.new(text)), counted)
+}
+
+// Checks that a printed table has just these rows, with the largest share of the peak first.
+pub fn check_table(printed: Str, counted: [Row]) {
+  lines = printed.lines()
+  expect lines[0].words().list().join(" ") == "at the peak at most bytes held by"
+  rows = lines[1..].map(line => {
+    words = line.words().list()
+    Row { at_peak: number(words[0]), at_most: number(words[1]), holder: words[2..].join(" ") }
+  })
+
+  expect rows.sorted_by(row => copy row.holder) == counted.sorted_by(row => copy row.holder)
+  expect rows.map(row => (-row.at_peak, -row.at_most)).is_sorted()
+}
+
+fn number(word: Str) -> Int { word.replace(",", "").to_int() else panic("not a number") }

@@ -1,0 +1,187 @@
+// A second count of a show's memory, which uses neither Memory nor Meter. It runs the compiled code
+// on plain lists, and whenever one grows it counts them all again. Its sizes are README.md's.
+import scan
+import ./box/code { Callee, Code, Register }
+import ./syntax { Operator }
+
+// A row of the report, in bytes.
+pub data Row { at_peak: Int, at_most: Int, holder: Text }
+
+// `depth` is how many frames there were when it was pushed.
+data Arena { region: Size, depth: Size, is_open: Bool = true, words: List<Int> = [] }
+data Frame { routine: Size, next: Size, words: List<Int>, answer_in: Register? = none }
+
+type Recount {
+  program: read Code,
+  box_bytes: Int,
+  frames: List<Frame> = [],
+  arenas: List<Arena> = [],  // all that were ever pushed. A handle is an index into this.
+  open: List<Size> = [],
+  // each arena and offset. An address is an index into this.
+  values: List<(Size, Size)> = [(0, 0)],
+  at_peak: Map<Holder, Int> = Map(),
+  at_most: Map<Holder, Int> = Map(),
+}
+
+type Holder = region(Size) | frames(Size)
+data Overfull {}
+
+// Returns the rows for a show that has no fault, up to where it would outgrow the box.
+pub fn rows(program: Code, show: Size, box_bytes: Int, text: Str) -> List<Row> {
+  var box = Recount { program, box_bytes }
+  {
+    box.enter(show, [])
+    while not box.frames.is_empty() { box.step() }
+  } catch Overfull(_) {}
+
+  box.at_most.map((holder, at_most) => Row {
+    at_peak: box.at_peak.get(holder) else 0,
+    at_most,
+    holder: name_of(program, holder, text),
+  })
+}
+
+fn place(text: Str, at: Size) -> Text {
+  position = scan.position(text, at)
+  "{position.line}:{position.column}"
+}
+
+fn name_of(program: Code, holder: Holder, text: Str) -> Text {
+  match holder {
+    :region(index) => {
+      region = program.regions[index]
+      from = if region.callee is some(name) { " from {name}" } else { "" }
+      "r{index + 1}: {region.content}{from}, in {region.owner} at {place(text, region.at)}"
+    }
+    :frames(index) => {
+      routine = program.routines[index]
+      "frames of {if routine.kind is :lambda { "the fn at {place(text, routine.at)}" } else { routine.name }}"
+    }
+  }
+}
+
+fn Recount.count(edit self) {
+  var held = Map<Holder, Int>()
+  for frame in @frames {
+    held.get_or_insert(:frames(frame.routine), 0) += 8 * frame.words.size
+  }
+
+  for handle in @open {
+    arena = @arenas[handle]
+    held.get_or_insert(:region(arena.region), 0) += 8 * (2 + arena.words.size)
+  }
+
+  total = held.values().sum()
+  if total > @box_bytes { fail Overfull {} }
+  for holder, bytes in held { @at_most[holder] = max(bytes, @at_most.get(holder) else 0) }
+  if total > @at_peak.values().sum() { @at_peak = held }
+}
+
+fn Recount.frame(self) -> edit Frame { @frames[@frames.size - 1] }
+fn Recount.get(self, register: Register) -> Int { @frame().words[register] }
+fn Recount.all(self, registers: [Register]) -> List<Int> { registers.map(each => @get(each)) }
+fn Recount.set(edit self, register: Register, word: Int) { @frame().words[register] = word }
+
+fn Recount.store(edit self, handle: Int, words: [Int]) -> Int {
+  edit arena = @arenas[handle]
+  expect arena.is_open
+  @values.push((handle, arena.words.size))
+  arena.words.extend(words)
+  @count()
+  @values.size - 1
+}
+
+fn Recount.load(self, address: Int, index: Int) -> Int {
+  (handle, offset) = @values[address]
+  expect address != 0 and @arenas[handle].is_open
+  @arenas[handle].words[offset + index]
+}
+
+fn Recount.enter(edit self, routine: Size, arguments: [Int]) {
+  compiled = @program.routines[routine]
+  var words = List.filled(compiled.frame_words, 0)
+  for index, word in arguments { words[2 + index] = word }
+  @frames.push(Frame { routine, next: compiled.entry, words })
+  @count()
+}
+
+// A frame has to have popped all the arenas that it pushed.
+fn Recount.leave(edit self) {
+  expect @open.all(handle => @arenas[handle].depth < @frames.size)
+  _ = @frames.pop()
+}
+
+fn Recount.resolve(self, callee: Callee, arguments: [Register]) -> (Size, List<Int>) {
+  match callee {
+    :routine(routine) => (routine, @all(arguments))
+    :closure(register) => {
+      routine = @load(@get(register), 0)
+      count = @program.routines[routine].captured_words
+      (routine, @all(arguments) + List.filled_by(count, index => @load(@get(register), 1 + index)))
+    }
+  }
+}
+
+fn Recount.step(edit self) {
+  (program, label) = (@program, @frame().next)
+  expect program.routines[@frame().routine].entry <= label < program.routines[@frame().routine].end
+  @frame().next += 1
+  match program.instructions[label] {
+    :constant(target, word) => @set(target, word)
+    :move(target, from) => @set(target, @get(from))
+    :arithmetic(target, operator, a, b) => @set(target, answer(operator, @get(a), @get(b)))
+    :increment(counter) => @set(counter, @get(counter) + 1)
+    :push_arena(target, region) => {
+      @set(target, @arenas.size)
+      @open.push(@arenas.size)
+      @arenas.push(Arena { region, depth: @frames.size })
+      @count()
+    }
+    :pop_arenas(count) => for _ in 0..count {
+      handle = @open.pop() else panic("no arena is open")
+      expect @arenas[handle].depth == @frames.size
+      @arenas[handle].is_open = false
+    }
+    :build(target, handle, words) => @set(target, @store(@get(handle), @all(words)))
+    :closure(target, handle, routine, captured) => {
+      @set(target, @store(@get(handle), [Int(routine)] + @all(captured)))
+    }
+    :load(target, address, index) => @set(target, @load(@get(address), index))
+    :fire(cue) => _ = @load(@get(cue), 2)
+    :jump(to) => @frame().next = to
+    :jump_if_zero(value, to) => if @get(value) == 0 { @frame().next = to }
+    :jump_unless_zero(value, to) => if @get(value) != 0 { @frame().next = to }
+    :jump_if_less(a, b, to) => if @get(a) < @get(b) { @frame().next = to }
+    :call(target, callee, arguments) => {
+      @frame().answer_in = target
+      (routine, words) = @resolve(callee, arguments)
+      @enter(routine, words)
+    }
+    :tail_call(callee, arguments, _) => {
+      (routine, words) = @resolve(callee, arguments)
+      @leave()
+      @enter(routine, words)
+    }
+    :leave(result, _) => {
+      word = @get(result)
+      @leave()
+      if @frames.last()?.answer_in is some(target) { @set(target, word) }
+    }
+    :no_match => panic("the show has a fault")
+  }
+}
+
+table answer(operator: Operator, a: Int, b: Int) -> Int {
+  :add       | _ | _  => a + b
+  :subtract  | _ | _  => a - b
+  :multiply  | _ | _  => a * b
+  :divide    | _ | _  => a / b
+  :remainder | _ | -1 => 0
+  :remainder | _ | _  => a % b
+  :equal     | _ | _  => Int(a == b)
+  :unequal   | _ | _  => Int(a != b)
+  :less      | _ | _  => Int(a < b)
+  :at_most   | _ | _  => Int(a <= b)
+  :greater   | _ | _  => Int(a > b)
+  :at_least  | _ | _  => Int(a >= b)
+}
