@@ -31,6 +31,7 @@ pub type Memory {
   pub readonly stack: List<Int> = [],
   slots: List<Slot> = [Slot {}],
   top: Size = 0,
+  arenas: ProofOnly<List<Size>> = proof_only([]),  // the open arenas' slots, oldest first
 }
   // The meter counts exactly the words that are stored, and charges each arena's to its region.
   claim @meter.total == @stack.size + @slots.sum(slot => slot.words.size)
@@ -41,12 +42,24 @@ pub type Memory {
   }
   claim every slot in @slots { slot.words.is_empty() or slot.base <= last_base }
 
+  // The open arenas are a stack, whose newest is `top`, and each links to the one before.
+  claim @top < @slots.size and @top == (@arenas.last() else 0)
+  claim every index in 0..@slots.size { @slots[index].words.is_empty() != @arenas.has(index) }
+  claim every later in 0..@arenas.size {
+    0 < @arenas[later] < @slots.size
+      and @slots[@arenas[later]].words.first() == if later == 0 { 0 } else { @arenas[later - 1] }
+  }
+  claim every later in 0..@arenas.size {
+    every earlier in 0..later { @arenas[earlier] < @arenas[later] }
+  }
+  claim every method except [push_arena, pop_arena] { @arenas == old @arenas }
+
   // No step of a run can slip past the peak, or bring back an address that has gone.
   claim every method {
     @meter.peak == max(old @meter.peak, @meter.total) and @meter.limit == old @meter.limit
   }
   claim every method {
-    every address: Size {
+    every address: Int {
       if (old self).is_gone(address) { @is_gone(address) }
     }
   }
@@ -63,7 +76,7 @@ pub type Memory {
   // Only a pop gives memory back, or changes a stored word.
   claim every method except [pop_arena, pop_frame] { @meter.total >= old @meter.total }
   claim every method except [pop_arena] {
-    every address: Size {
+    every address: Int {
       if (old self).word_at(address) is some(word) { @word_at(address) == word }
     }
   }
@@ -77,12 +90,14 @@ pub fn Memory.new(region_count: Size, frame_kinds: Size, limit: Words) -> Memory
 
 // Whether an address belongs to an arena that has been popped.
 spec fn Memory.is_gone(self, address: Int) -> Bool {
-  @slots.get(address / slot_offsets) is some(slot) and address % slot_offsets < slot.base
+  address >= 0
+    and @slots.get(address / slot_offsets) is some(slot)
+    and address % slot_offsets < slot.base
 }
 
 // Returns the word at an address, if it's in an arena that's still open.
 pub inline fn Memory.word_at(self, address: Int) -> Int? {
-  claim if address >= 0 and @is_gone(address) { result is none }
+  claim if @is_gone(address) { result is none }
 
   if address < 0 { return none }
   slot = try @slots.get(address / slot_offsets)
@@ -103,16 +118,18 @@ pub fn Memory.push_arena(edit self, region: Size) -> Int {
     result / slot_offsets == @top and @slots[@top].account == region
   }
 
+  claim @arenas == if succeeds { old @arenas + [@top] } else { old @arenas }
+
   var index = @top + 1
   while index < @slots.size and @slots[index].base > last_base { index += 1 }
   if index == @slots.size { @slots.push(Slot {}) }
-  if not @slots[index].words.is_empty() { panic("an arena is open above the top one") }
   if not @meter.add(region, arena_header_words) { fail Full {} }
   edit slot = @slots[index]
   slot.account = region
   slot.words.push(@top)
   slot.words.push(region)
   @top = index
+  @arenas = proof_only(@arenas + [index])
   index * slot_offsets + slot.base
 }
 
@@ -121,7 +138,8 @@ const kept_words = 64
 
 // Frees the newest arena.
 pub fn Memory.pop_arena(edit self) {
-  claim every address: Size {
+  claim old @arenas == @arenas + [old @top]
+  claim every address: Int {
     if (old self).word_at(address) is some(word) {
       if address / slot_offsets == old @top { @is_gone(address) } else { @word_at(address) == word }
     }
@@ -133,6 +151,7 @@ pub fn Memory.pop_arena(edit self) {
   slot.base += slot.words.size
   if slot.words.size > kept_words { slot.words = [] } else { slot.words.clear() }
   @top = below
+  @arenas = proof_only(@arenas[..@arenas.size - 1])
 }
 
 // Stores words at the end of an arena, which needn't be the newest, and returns their address.
