@@ -51,13 +51,12 @@ type Emitter {
   placed: Placement,
   first_region: Size,
   lambdas: Deque<(u32, StepId)> = Deque(),  // those that still need their routines emitted
-  frame: Frame = Frame { routine: 0 },
+  frame: Frame = Frame {},
   at: Size = 0,
 }
 
 // The registers of the routine that's being emitted.
 type Frame {
-  routine: u32,
   size: Register = code.frame_header_words,
   spare: List<Register> = [],
   values: Map<StepId, Register> = Map(),
@@ -87,7 +86,7 @@ fn Frame.define_handle(edit self, region: Region) -> Register {
 type Ending = returned | moved_to(Register) | dropped
 
 fn Emitter.routine(edit self, routine: u32, body: Block, captured: [StepId], handles: [Region]) {
-  @frame = Frame { routine }
+  @frame = Frame {}
   for id in body.parameters + captured { _ = @frame.define(id) }
   for region in handles { _ = @frame.define_handle(region) }
   entry = @here()
@@ -188,7 +187,7 @@ fn Emitter.end_with(edit self, result: Register, ending: Ending) {
   match ending {
     :returned => {
       @add_pops(@frame.open.size)
-      @add(:leave(result, @frame.routine))
+      @add(:leave(result))
     }
     :moved_to(target) => @add(:move(target, result))
     :dropped => {}
@@ -207,7 +206,7 @@ fn Emitter.try_to_leave_by(edit self, id: StepId, step: Step) -> Bool {
   if @frame.open.any(span => @regions.spans[span].last >= id) { return false }
   @add_pops(@frame.open.size)
   (callee, arguments) = @call_parts(id, step)
-  @add(:tail_call(callee, arguments, @frame.routine))
+  @add(:tail_call(callee, arguments))
   true
 }
 

@@ -6,21 +6,21 @@ test "a function is handed its result's region after its arguments" {
   expect instructions(`fn one(n: Int) -> [Int] { [n] } show s { let x = one(7) }`) == [
     :constant(4, 0),
     :build(5, 3, [2, 4]),
-    :leave(5, 0),
+    :leave(5),
     :constant(2, 7),
     :push_arena(3, 0),
     :call(4, :routine(0), [2, 3]),
     :pop_arenas(1),
     :constant(3, 0),
-    :leave(3, 1),
+    :leave(3),
   ]
 }
 
 test "a last call gives up the frame, unless it needs one of the frame's arenas" {
   expect instructions(`fn f(c: Cue) { let d = "a" on 1 at 0s; if d.time > 0s { fire d; f(c) } }`)
-    .any(each => each is :tail_call(_, _, _))
+    .any(each => each is :tail_call(_, _))
   expect not instructions(`fn f(c: Cue) { fire c; f("a" on 1 at 0s) }`)
-    .any(each => each is :tail_call(_, _, _))
+    .any(each => each is :tail_call(_, _))
 }
 
 test "registers are used again, so a long show has a small frame" {

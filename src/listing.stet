@@ -56,8 +56,8 @@ fn instruction_text(program: Code, instruction: Instruction, lines: scan.LineInd
     :jump_if_less(a, b, label) => "go to {label} if x{a} < x{b}"
     :call(target, callee, arguments) =>
       "x{target} = {callee_text(program, callee)}({listed(arguments)})"
-    :tail_call(callee, arguments, _) => "return {callee_text(program, callee)}({listed(arguments)})"
-    :leave(result, _) => "return x{result}"
+    :tail_call(callee, arguments) => "return {callee_text(program, callee)}({listed(arguments)})"
+    :leave(result) => "return x{result}"
     :no_match => "stop, since no pattern matches"
   }
 }

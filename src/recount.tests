@@ -157,12 +157,12 @@ fn Recount.step(edit self) {
       (routine, words) = @resolve(callee, arguments)
       @enter(routine, words)
     }
-    :tail_call(callee, arguments, _) => {
+    :tail_call(callee, arguments) => {
       (routine, words) = @resolve(callee, arguments)
       @leave()
       @enter(routine, words)
     }
-    :leave(result, _) => {
+    :leave(result) => {
       word = @get(result)
       @leave()
       if @frames.last()?.answer_in is some(target) { @set(target, word) }

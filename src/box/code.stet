@@ -2,10 +2,10 @@
 import ../regions/unifier { Content }
 import ../syntax { Operator }
 
-// A word of the current frame. A frame starts with where to return to and where the caller's frame
-// is. Then come the arguments, the handles of the regions that were passed, and the rest. A closure
-// is its routine and then the values and handles that it captured, which follow its arguments.
-pub type Register = u32
+// A word of the current frame. A frame starts with a header, which no instruction can name. Then
+// come the arguments, the handles of the regions that were passed, and the rest. A closure is its
+// routine and then the values and handles that it captured, which follow its arguments.
+pub type Register = u32 where it >= frame_header_words
 pub const frame_header_words = 2
 
 // The index of an instruction.
@@ -28,8 +28,8 @@ pub type Instruction =
   | jump_unless_zero(Register, Label)
   | jump_if_less(Register, Register, Label)
   | call(Register, Callee, arguments: List<Register>)
-  | tail_call(Callee, arguments: List<Register>, caller: u32)
-  | leave(Register, routine: u32)
+  | tail_call(Callee, arguments: List<Register>)
+  | leave(Register)
   | no_match
 
 pub type Callee = routine(u32) | closure(Register)

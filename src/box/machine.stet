@@ -1,7 +1,7 @@
 // Runs a compiled show on the simulated box.
 import ../source { Mistake }
 import ../syntax { Operator }
-import ./code { Callee, Code, Register, frame_header_words }
+import ./code { Callee, Code, Register }
 import ./memory { Memory }
 import ./meter { Meter, Words }
 
@@ -24,7 +24,6 @@ table Fault        | message: Str {
 type Machine {
   memory: Memory,
   next: Int = 0,  // the next instruction
-  base: Int = 0,  // where the current frame starts
   fired: List<Firing> = [],
   gathered: List<Int> = [],  // the words that an instruction is about to store
 }
@@ -57,11 +56,9 @@ pub fn rehearse(program: Code, show: Size, limit: Words) -> Rehearsal {
   Rehearsal { outcome: :finished(machine.fired), meter: machine.memory.meter }
 }
 
-inline fn Machine.get(self, register: Register) -> Int { @memory.stack[@base + register] }
+inline fn Machine.get(self, register: Register) -> Int { @memory.get(register) }
 
-inline fn Machine.set(edit self, register: Register, word: Int) {
-  @memory.set(@base + register, word)
-}
+inline fn Machine.set(edit self, register: Register, word: Int) { @memory.set(register, word) }
 
 inline fn Machine.gather(edit self, registers: [Register]) {
   @gathered.clear()
@@ -69,7 +66,7 @@ inline fn Machine.gather(edit self, registers: [Register]) {
 }
 
 fn Machine.run(edit self, program: Code, show: Size) {
-  @enter(program, show, end_of_show, 0)
+  @enter(program, show, end_of_show)
   while @next != end_of_show {
     @next += 1
     match program.instructions[@next - 1] {
@@ -96,20 +93,18 @@ fn Machine.run(edit self, program: Code, show: Size) {
       :jump_if_less(a, b, label) => if @get(a) < @get(b) { @next = label }
       :call(_, callee, arguments) => {
         routine = @gather_call(program, callee, arguments)
-        @enter(program, routine, @next, @base)
+        @enter(program, routine, @next)
       }
-      :tail_call(callee, arguments, caller) => {
+      :tail_call(callee, arguments) => {
         routine = @gather_call(program, callee, arguments)
-        (return_to, caller_base) = @pop_frame(caller)
-        @enter(program, routine, return_to, caller_base)
+        @enter(program, routine, @memory.pop_frame())
       }
-      :leave(result, routine) => {
+      :leave(result) => {
         word = @get(result)
-        (return_to, caller_base) = @pop_frame(routine)
-        (@next, @base) = (return_to, caller_base)
-        if return_to == end_of_show { return }
+        @next = @memory.pop_frame()
+        if @next == end_of_show { return }
         :call(target, _, _) =
-          program.instructions[return_to - 1] else panic("only a call is returned to")
+          program.instructions[@next - 1] else panic("only a call is returned to")
         @set(target, word)
       }
       :no_match => fail Fault.no_match
@@ -139,20 +134,9 @@ inline fn Machine.gather_call(
   }
 }
 
-inline fn Machine.enter(edit self, program: Code, routine: Size, return_to: Int, caller_base: Int) {
-  base = @memory.stack.size
-  @memory.push_frame(routine, program.routines[routine].frame_words)
-  @memory.set(base, return_to)
-  @memory.set(base + 1, caller_base)
-  for index, word in @gathered { @memory.set(base + frame_header_words + index, word) }
-  (@next, @base) = (program.routines[routine].entry, base)
-}
-
-// Returns the frame's header.
-inline fn Machine.pop_frame(edit self, routine: Size) -> (Int, Int) {
-  header = (@get(0), @get(1))
-  @memory.pop_frame(routine, @memory.stack.size - @base)
-  header
+inline fn Machine.enter(edit self, program: Code, routine: Size, return_to: Int) {
+  @memory.push_frame(routine, program.routines[routine].frame_words, return_to, @gathered)
+  @next = program.routines[routine].entry
 }
 
 fn Machine.fire(edit self, cue: Int) {

@@ -3,6 +3,7 @@
 // An address names a slot in the arena stack and an offset. Each arena in a slot takes offsets that
 // start where the last one's ended, so no address is ever used twice. The bounds check on a read
 // therefore also tells, with no false answers, whether the value's arena has gone.
+import ./code { Register, frame_header_words }
 import ./meter { Meter, Words }
 
 pub const word_bytes = 8
@@ -16,6 +17,12 @@ const last_base = slot_offsets - max_words
 
 // An arena starts with the slot of the arena below it, and the account of its region.
 pub const arena_header_words = 2
+
+// A frame starts with where to return to, and then a link: its kind, and where its caller's frame
+// starts.
+const link_scale = max_words
+
+spec data Frame { kind: Int, start: Int, end: Int }
 
 // The box has no room for what was asked.
 pub data Full {}
@@ -31,7 +38,9 @@ pub type Memory {
   pub readonly stack: List<Int> = [],
   slots: List<Slot> = [Slot {}],
   top: Size = 0,
-  arenas: ProofOnly<List<Size>> = proof_only([]),  // the open arenas' slots, oldest first
+  base: Size = 0,                                   // where the newest frame starts
+  arenas: ProofOnly<List<Size>> = proof_only([]),   // the open arenas' slots, oldest first
+  frames: ProofOnly<List<Frame>> = proof_only([]),  // oldest first
 }
   // The meter counts exactly the words that are stored, and charges each arena's to its region.
   claim @meter.total == @stack.size + @slots.sum(slot => slot.words.size)
@@ -40,7 +49,9 @@ pub type Memory {
     @meter.held(region)
       == @slots.sum(slot => if slot.account == region { slot.words.size } else { 0 })
   }
-  claim every slot in @slots { slot.words.is_empty() or slot.base <= last_base }
+  claim every slot in @slots {
+    slot.words.is_empty() or (slot.base <= last_base and slot.account < @region_count)
+  }
 
   // The open arenas are a stack, whose newest is `top`, and each links to the one before.
   claim @top < @slots.size and @top == (@arenas.last() else 0)
@@ -53,6 +64,26 @@ pub type Memory {
     every earlier in 0..later { @arenas[earlier] < @arenas[later] }
   }
   claim every method except [push_arena, pop_arena] { @arenas == old @arenas }
+
+  // The frames fill the stack, each links to the one before, and each is charged to its kind.
+  claim @base == (@frames.last()?.start else 0) and @stack.size == (@frames.last()?.end else 0)
+  claim every index, frame in @frames {
+    frame.start == (if index == 0 { 0 } else { @frames[index - 1].end })
+      and 0 <= frame.start
+      and frame.start + frame_header_words <= frame.end <= @stack.size
+      and 0 <= frame.kind
+      and @stack[frame.start + 1]
+        == frame.kind * link_scale + if index == 0 { 0 } else { @frames[index - 1].start }
+  }
+  claim every later in 0..@frames.size {
+    every earlier in 0..later { @frames[earlier].end <= @frames[later].start }
+  }
+  claim every account in @region_count..@meter.size() {
+    @meter.held(account) == @frames.sum(frame => {
+      if @region_count + frame.kind == account { frame.end - frame.start } else { 0 }
+    })
+  }
+  claim every method except [push_frame, pop_frame] { @frames == old @frames }
 
   // No step of a run can slip past the peak, or bring back an address that has gone.
   claim every method {
@@ -80,6 +111,10 @@ pub type Memory {
       if (old self).word_at(address) is some(word) { @word_at(address) == word }
     }
   }
+
+  // Nothing changes a caller's frame, and only `set` changes the newest.
+  claim every method { @stack.starts_with((old @stack)[..old @base]) }
+  claim every method except [set, push_frame, pop_frame] { @stack == old @stack }
 
 pub fn Memory.new(region_count: Size, frame_kinds: Size, limit: Words) -> Memory {
   require limit <= max_words
@@ -171,19 +206,55 @@ pub inline fn Memory.allocate(edit self, handle: Int, words: [Int]) -> Int {
   address
 }
 
-// Adds a frame of zeros to the stack.
-pub inline fn Memory.push_frame(edit self, kind: Size, size: Words) {
+// Adds a frame, whose registers are the arguments and then zeros.
+pub inline fn Memory.push_frame(
+  edit self,
+  kind: Size,
+  size: Words,
+  return_to: Int,
+  arguments: [Int],
+) {
+  require frame_header_words + arguments.size <= size
   claim fails == (old @meter.total + size > @meter.limit)
+  claim if fails { identical(self, old self) }
+  claim if succeeds {
+    @frames == old @frames + [Frame { kind, start: old @stack.size, end: old @stack.size + size }]
+      and @stack.starts_with(old @stack)
+      and @stack[@base] == return_to
+      and every index, word in arguments { @stack[@base + frame_header_words + index] == word }
+  }
 
   if not @meter.add(@region_count + kind, size) { fail Full {} }
+  start = @stack.size
   @stack.grow_by(size, 0)
+  @stack[start] = return_to
+  @stack[start + 1] = kind * link_scale + @base
+  for index, word in arguments { @stack[start + frame_header_words + index] = word }
+  @base = start
+  @frames = proof_only(@frames + [Frame { kind, start, end: start + size }])
 }
 
-pub inline fn Memory.pop_frame(edit self, kind: Size, size: Words) {
-  require size <= @stack.size
+// Frees the newest frame, and returns where it was to return to.
+pub inline fn Memory.pop_frame(edit self) -> Int {
+  claim @frames == (old @frames)[..old @frames.size - 1]
+  claim @stack == (old @stack)[..old @base] and result == (old @stack)[old @base]
 
-  @meter.release(@region_count + kind, size)
-  @stack.truncate(@stack.size - size)
+  (return_to, link) = (@stack[@base], @stack[@base + 1])
+  @meter.release(@region_count + link / link_scale, @stack.size - @base)
+  @stack.truncate(@base)
+  @base = link % link_scale
+  @frames = proof_only(@frames[..@frames.size - 1])
+  return_to
 }
 
-pub inline fn Memory.set(edit self, index: Int, word: Int) { @stack[index] = word }
+// Reads a register of the newest frame.
+pub inline fn Memory.get(self, register: Register) -> Int { @stack[@base + register] }
+
+pub inline fn Memory.set(edit self, register: Register, word: Int) {
+  claim @get(register) == word and @stack.size == old @stack.size
+  claim every index in 0..@stack.size {
+    index == @base + register or @stack[index] == (old @stack)[index]
+  }
+
+  @stack[@base + register] = word
+}
