@@ -40,13 +40,25 @@ pub fn routine_text(routine: Routine, lines: scan.LineIndex) -> Text {
 
 fn bytes(words: Words) -> Text { (words * word_bytes).with_commas() }
 
-// Lists every region and kind of frame that the run used, largest share of the peak first.
-pub fn breakdown(program: Code, meter: Meter, lines: scan.LineIndex) -> Text {
+// The accounts that the run used, largest share of the peak first.
+fn listed_accounts(meter: Meter) -> List<Int> {
+  claim every account in 0..meter.size() {
+    result.count(each => each == account) == if meter.most_held(account) > 0 { 1 } else { 0 }
+  }
+
+  claim every account in result { 0 <= account < meter.size() }
+  claim result.sum(account => meter.held_at_peak(account)) == meter.peak
+
   var used =
     List.filled_by(meter.size(), account => account).filter(account => meter.most_held(account) > 0)
   used.sort_by(account => (-meter.held_at_peak(account), -meter.most_held(account)))
+  used
+}
+
+// Lists every region and kind of frame that the run used.
+pub fn breakdown(program: Code, meter: Meter, lines: scan.LineIndex) -> Text {
   var rows: List<List<Text>> = [["at the peak", "at most", "bytes held by"]]
-  for account in used {
+  for account in listed_accounts(meter) {
     holder = if program.regions.get(account) is some(region) {
       region_text(account, region, lines)
     } else {

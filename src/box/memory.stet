@@ -90,6 +90,17 @@ pub type Memory {
     @meter.peak == max(old @meter.peak, @meter.total) and @meter.limit == old @meter.limit
   }
   claim every method {
+    @meter.size() == old @meter.size() and every account in 0..@meter.size() {
+      @meter.most_held(account) == max((old @meter).most_held(account), @meter.held(account))
+        and @meter.held_at_peak(account)
+          == if @meter.peak > old @meter.peak {
+            @meter.held(account)
+          } else {
+            (old @meter).held_at_peak(account)
+          }
+    }
+  }
+  claim every method {
     every address: Int {
       if (old self).is_gone(address) { @is_gone(address) }
     }

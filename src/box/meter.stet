@@ -27,12 +27,17 @@ pub type Meter {
   claim @total == @accounts.sum(account => account.held)
   claim @peak == @accounts.sum(account => account.share(@peak))
   claim every account in @accounts { account.saved_at <= @peak }
+  claim every account in @accounts {
+    account.held <= account.most and account.saved <= account.most
+  }
 
 pub fn Meter.new(account_count: Size, limit: Words) -> Meter {
   claim result.limit == limit and result.total == 0 and result.peak == 0
   claim result.size() == account_count
   claim every account in 0..account_count {
-    result.held(account) == 0 and result.held_at_peak(account) == 0
+    result.held(account) == 0
+      and result.held_at_peak(account) == 0
+      and result.most_held(account) == 0
   }
 
   Meter { limit, accounts: List.filled(account_count, Account {}) }
@@ -66,6 +71,10 @@ pub inline fn Meter.add(edit self, account: Size, words: Words) -> Bool {
       == if @peak > old @peak { @held(other) } else { (old self).held_at_peak(other) }
   }
 
+  claim every other in 0..@size() {
+    @most_held(other) == max((old self).most_held(other), @held(other))
+  }
+
   if words > @limit - @total { return false }
   before = @accounts[account]
   held = before.held + words
@@ -90,6 +99,7 @@ pub inline fn Meter.release(edit self, account: Size, words: Words) {
   }
 
   claim every other in 0..@size() { @held_at_peak(other) == (old self).held_at_peak(other) }
+  claim every other in 0..@size() { @most_held(other) == (old self).most_held(other) }
 
   before = @accounts[account]
   @accounts[account] = Account {
