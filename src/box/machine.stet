@@ -31,9 +31,26 @@ type Machine {
 // Where a show's own frame returns to.
 const end_of_show = -1
 
+// Whether `peak` is the most that the box has held since the function began. Memory's claims show
+// that every word which it stores is added to its meter. Here `meter` is as each call left it.
+spec fn is_most_held(peak: Int) -> Bool {
+  (every Meter.add(meter, _, _) returned _ { meter.total <= peak })
+    and (peak == 0 or any Meter.add(meter, _, _) returned _ { meter.total == peak })
+}
+
+spec fn has_asked_for_more_than(limit: Int) -> Bool {
+  any Meter.add(meter, _, words) returned false { meter.total + words > limit }
+}
+
 // Runs the show that's the given routine, on an empty box with room for `limit` words.
 pub fn rehearse(program: Code, show: Size, limit: Words) -> Rehearsal {
   require limit <= memory.max_words
+  claim result.meter.limit == limit and result.meter.peak <= limit
+  claim result.meter.size() == program.regions.size + program.routines.size
+
+  claim is_most_held(result.meter.peak)
+  claim (result.outcome is :out_of_memory(_)) == has_asked_for_more_than(limit)
+  claim if result.outcome is :finished(schedule) { schedule.map(cue => cue.time).is_sorted() }
 
   var machine = Machine { memory: Memory.new(program.regions.size, program.routines.size, limit) }
   machine.run(program, show) catch e {
@@ -66,8 +83,19 @@ inline fn Machine.gather(edit self, registers: [Register]) {
 }
 
 fn Machine.run(edit self, program: Code, show: Size) {
+  require @memory.meter.peak == 0
+  claim @memory.meter.limit == old @memory.meter.limit
+  claim @memory.meter.size() == old @memory.meter.size()
+  claim is_most_held(@memory.meter.peak)
+  claim (fails memory.Full) == has_asked_for_more_than(@memory.meter.limit)
+
   @enter(program, show, end_of_show)
   while @next != end_of_show {
+    invariant @memory.meter.limit == old @memory.meter.limit
+    invariant @memory.meter.size() == old @memory.meter.size()
+    invariant is_most_held(@memory.meter.peak)
+    invariant not has_asked_for_more_than(@memory.meter.limit)
+
     @next += 1
     match program.instructions[@next - 1] {
       :constant(target, word) => @set(target, word)

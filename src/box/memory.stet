@@ -117,6 +117,10 @@ pub type Memory {
 
   // Only a pop gives memory back, or changes a stored word.
   claim every method except [pop_arena, pop_frame] { @meter.total >= old @meter.total }
+  claim every method {
+    if fails { @meter.total == old @meter.total }
+  }
+  claim every method except [push_arena, allocate, push_frame] { @meter.total <= old @meter.total }
   claim every method except [pop_arena] {
     every address: Int {
       if (old self).word_at(address) is some(word) { @word_at(address) == word }
@@ -141,6 +145,14 @@ spec fn Memory.is_gone(self, address: Int) -> Bool {
     and address % slot_offsets < slot.base
 }
 
+// Whether the function asked the meter for this many words, and for nothing else.
+spec fn Memory.has_metered(self, wanted: Int, is_granted: Bool) -> Bool {
+  Meter.add returned _
+    and every Meter.add(meter, _, words) returned is_added {
+      words == wanted and is_added == is_granted and meter.total == @meter.total
+    }
+}
+
 // Returns the word at an address, if it's in an arena that's still open.
 pub inline fn Memory.word_at(self, address: Int) -> Int? {
   claim if @is_gone(address) { result is none }
@@ -160,6 +172,7 @@ pub inline fn Memory.read(self, address: Int) -> Int {
 pub fn Memory.push_arena(edit self, region: Size) -> Int {
   require region < @region_count
   claim fails == (old @meter.total + arena_header_words > @meter.limit)
+  claim @has_metered(arena_header_words, succeeds)
   claim if succeeds {
     result / slot_offsets == @top and @slots[@top].account == region
   }
@@ -203,6 +216,7 @@ pub fn Memory.pop_arena(edit self) {
 // Stores words at the end of an arena, which needn't be the newest, and returns their address.
 pub inline fn Memory.allocate(edit self, handle: Int, words: [Int]) -> Int {
   claim fails == (old @meter.total + words.size > @meter.limit)
+  claim @has_metered(words.size, succeeds)
   claim if succeeds { (old self).word_at(handle) is not none }
   claim if succeeds and words.size > 0 { result / slot_offsets == handle / slot_offsets }
   claim if succeeds {
@@ -227,6 +241,7 @@ pub inline fn Memory.push_frame(
 ) {
   require frame_header_words + arguments.size <= size
   claim fails == (old @meter.total + size > @meter.limit)
+  claim @has_metered(size, succeeds)
   claim if fails { identical(self, old self) }
   claim if succeeds {
     @frames == old @frames + [Frame { kind, start: old @stack.size, end: old @stack.size + size }]
