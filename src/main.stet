@@ -85,8 +85,15 @@ fn main() -> u8 {
 
 // A show that goes wrong doesn't stop the others. A mistake's exit code wins over a lack of memory.
 fn rehearse_all(file: SourceFile, program: Code, options: Rehearse) -> u8 {
+  claim before rehearse(_, _, _, passed) { passed.memory == options.memory }
+  claim if succeeds and result == 0 {
+    every rehearse returned code { code == 0 }
+  }
+
   var codes = List<u8>()
   for index, routine in program.routines {
+    invariant every rehearse returned code { codes.has(code) }
+
     if routine.kind is not :show or (options.show is some(name) and name != routine.name) {
       continue
     }
@@ -107,6 +114,29 @@ fn rehearse_all(file: SourceFile, program: Code, options: Rehearse) -> u8 {
 }
 
 fn rehearse(file: SourceFile, program: Code, show: Size, options: Rehearse) -> u8 {
+  // The box has all the whole words in the size that was asked for, and no more.
+  claim before machine.rehearse(_, asked, limit) {
+    asked == show and 8 * limit <= options.memory.bytes < 8 * (limit + 1)
+  }
+
+  claim if succeeds {
+    any machine.rehearse returned run {
+      (result == 0) == (run.outcome is :finished(_))
+        and (result == exit_too_big) == (run.outcome is :out_of_memory(_))
+    }
+  }
+
+  // What's reported is the run's own, and a show that's said to fit held no more than the box has.
+  claim before report.totals(_, _, peak) {
+    8 * peak <= options.memory.bytes and any machine.rehearse returned run {
+      run.outcome is :finished(_) and peak == run.meter.peak
+    }
+  }
+
+  claim before report.breakdown(_, meter, _) {
+    any machine.rehearse returned run { identical(meter, run.meter) }
+  }
+
   (name, box_bytes) = (program.routines[show].name, options.memory.bytes)
   io.write_stdout("show {name}\n\n")
   run = machine.rehearse(program, show, box_bytes / word_bytes)
