@@ -4,6 +4,9 @@
 - **Does the schedule count against the box's memory?** The spec doesn't say. We take it that `fire`
   hands a cue to the firing circuit, so a cue counts until its arena is popped, and the finished
   schedule doesn't count. If a real box has to queue its cues in the same memory, the peak is too low.
+- **Is 50 million cues enough for one show?** The spec speaks of a million, and gives no limit. But
+  the schedule isn't in the box, so a loop that fired forever used up the computer's memory. We stop a
+  show, as a mistake, when it fires more than 50 million.
 - **Does "every value" include numbers?** We give a region to every list, tuple, cue and closure. A
   number, a time, a Bool or a text is one word, and lives in the value or the call frame that holds
   it. Frames are pushed and popped too, and count toward the peak.
@@ -22,7 +25,8 @@
 ## Other rules
 - The box has 1 GiB unless `--memory` says otherwise, so that an endless recursion gets a message. The
   most is 4 GiB, which is what an address has room for. K, M and G are powers of 1,024.
-- A rehearsal has no time limit, so an endless loop of tail calls runs until it's interrupted.
+- A rehearsal has no time limit, so an endless loop that neither fires nor keeps anything runs until
+  it's interrupted.
 - The compiled code and its texts don't count toward the peak.
 - Each show is rehearsed on an empty box, in the file's order. One that goes wrong prints no schedule,
   and doesn't stop the others. If one has a mistake and another doesn't fit, the exit code is 1.
@@ -30,8 +34,8 @@
 - Cues with the same time are listed in the order that they were fired. A channel can be fired more
   than once, even at the same time.
 - These stop a show when it reaches them: a number that doesn't fit in 64 bits, division by zero, a
-  value that no pattern matches, and firing a cue whose time or channel is below 0. `check` doesn't
-  find them.
+  value that no pattern matches, firing a cue whose time or channel is below 0, and firing more than
+  50 million cues. `check` doesn't find them.
 - Compiling stops at the first mistake.
 - Everything is worked out from left to right. `and` and `or` skip what they don't need.
 - Division rounds toward zero, and times are whole milliseconds. A time divided by a time is an Int.

@@ -115,7 +115,7 @@ fn rehearse_all(file: SourceFile, program: Code, options: Rehearse) -> u8 {
 
 fn rehearse(file: SourceFile, program: Code, show: Size, options: Rehearse) -> u8 {
   // The box has all the whole words in the size that was asked for, and no more.
-  claim before machine.rehearse(_, asked, limit) {
+  claim before machine.rehearse(_, asked, limit, _) {
     asked == show and 8 * limit <= options.memory.bytes < 8 * (limit + 1)
   }
 

@@ -80,6 +80,8 @@ def extremes_get_a_message():
     run(5, "rehearse", deep)
     endless = saved("endless", "fn f() -> Int { 1 + f() } show s { let x = f() }")
     assert "doesn't fit" in run(10, "rehearse", endless, "--memory", "256M", exit_code=3).stderr
+    firing = saved("firing", 'fn go() { fire "e" on 1 at 0s; go() } show s { go() }')
+    assert "firing:1:11: this fires more than 50,000,000" in run(30, "rehearse", firing, exit_code=1).stderr
 
 
 long_programs_compile_within_a_second()

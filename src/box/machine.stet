@@ -21,8 +21,15 @@ table Fault        | message: Str {
   negative_channel | "this fires a cue on a channel below 0"
 }
 
+// The schedule isn't in the box, so without a limit of its own, a loop that fires forever would use
+// up the host's memory. This many cues take about as much of it as the default box can.
+const most_cues_listed = 50_000_000
+
+data TooManyCues {}
+
 type Machine {
   memory: Memory,
+  max_cues: Size,
   next: Int = 0,  // the next instruction
   fired: List<Firing> = [],
   gathered: List<Int> = [],  // the words that an instruction is about to store
@@ -43,7 +50,12 @@ spec fn has_asked_for_more_than(limit: Int) -> Bool {
 }
 
 // Runs the show that's the given routine, on an empty box with room for `limit` words.
-pub fn rehearse(program: Code, show: Size, limit: Words) -> Rehearsal {
+pub fn rehearse(
+  program: Code,
+  show: Size,
+  limit: Words,
+  max_cues: Size = most_cues_listed,
+) -> Rehearsal {
   require limit <= memory.max_words
   claim result.meter.limit == limit and result.meter.peak <= limit
   claim result.meter.size() == program.regions.size + program.routines.size
@@ -52,7 +64,11 @@ pub fn rehearse(program: Code, show: Size, limit: Words) -> Rehearsal {
   claim (result.outcome is :out_of_memory(_)) == has_asked_for_more_than(limit)
   claim if result.outcome is :finished(schedule) { schedule.map(cue => cue.time).is_sorted() }
 
-  var machine = Machine { memory: Memory.new(program.regions.size, program.routines.size, limit) }
+  var machine = Machine {
+    memory: Memory.new(program.regions.size, program.routines.size, limit),
+    max_cues,
+  }
+
   machine.run(program, show) catch e {
     at = if machine.memory.meter.peak == 0 {
       program.routines[show].at
@@ -63,6 +79,10 @@ pub fn rehearse(program: Code, show: Size, limit: Words) -> Rehearsal {
     outcome: Outcome = match e {
       memory.Full(_) => :out_of_memory(at)
       Fault(fault) => :faulted(Mistake { at, message: fault.message })
+      TooManyCues(_) => :faulted(Mistake {
+        at,
+        message: "this fires more than {max_cues.with_commas()} cues, so the show may never end",
+      })
     }
 
     return Rehearsal { outcome, meter: machine.memory.meter }
@@ -171,6 +191,7 @@ fn Machine.fire(edit self, cue: Int) {
   (effect, channel, time) = (@memory.read(cue), @memory.read(cue + 1), @memory.read(cue + 2))
   if time < 0 { fail Fault.negative_time }
   if channel < 0 { fail Fault.negative_channel }
+  if @fired.size >= @max_cues { fail TooManyCues {} }
   @fired.push(Firing { time, channel, effect })
 }
 

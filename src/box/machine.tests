@@ -131,6 +131,18 @@ test "a recursion that never ends runs out of the box's memory" {
   expect rehearse(program, 1, 0).outcome == :out_of_memory(31)
 }
 
+test "a loop that fires forever is stopped at its `fire`, though it fits in the box" {
+  text = `fn go(n: Int) { fire "a" on n at 0s; go(n + 1) } show s { go(0) }`
+  expect rehearse(compiler.compile(text), 1, 100, max_cues: 1000).outcome == :faulted(Mistake {
+    at: 16,
+    message: "this fires more than 1,000 cues, so the show may never end",
+  })
+
+  three = compiler.compile(`show s { for n in 0..3 { fire "a" on n at 0s } }`)
+  expect rehearse(three, 0, 100, max_cues: 3).outcome is :finished([_, _, _])
+  expect rehearse(three, 0, 100, max_cues: 2).outcome is :faulted(_)
+}
+
 test "a random program fires what the plain interpreter does, and reads nothing that has gone" (
   seed: u64,
 ) {
