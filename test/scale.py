@@ -34,6 +34,17 @@ def lines(line):
     return "".join(line(n) + "\n" for n in range(LINES))
 
 
+def dispatcher(step):
+    """A long function that calls many short ones, which call it back and pass a cue along."""
+    states = range(LINES // 2)
+    arms = "".join(f'{n} => f{n}(n, "e" on 1 at 0s)\n' for n in states)
+    onward = {n: f"f{n + step}(n, c)" if n + step in states else "fire c" for n in states}
+    return (
+        f"fn go(n: Int) {{ match n {{ {arms} }} }} show s {{ go(3) }}\n"
+        + "".join(f"fn f{n}(n: Int, c: Cue) {{ if n < 0 {{ go(0) }} else {{ {onward[n]} }} }}\n" for n in states)
+    )
+
+
 def long_programs_compile_within_a_second():
     finale = (SHOWS / "finale.fuse").read_text()
     programs = {
@@ -45,6 +56,7 @@ def long_programs_compile_within_a_second():
             f" {{ fn() {{ {'[]' if n else 'a'} }} }} else {{ f{(n + 1) % LINES}(n, b, c, a) }} }}"
         )
         + "show s { let cues = f1(0, [], [], [])() }",
+        **{f"dispatcher{step:+}": dispatcher(step) for step in [1, -1]},
         "one-show": "show s {\n" + lines(lambda n: f'fire "e{n}" on {n} at {n}ms') + "}",
         "one-list": "show s { for c in [" + lines(lambda n: f'"e" on {n} at 0s,') + "] { fire c } }",
         "else-if": "show s { " + lines(lambda n: f'if {n} == 9 {{ fire "e" on 1 at 0s }} else') + "{} }",

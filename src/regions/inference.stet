@@ -47,10 +47,13 @@ pub fn infer(program: Program) -> List<Regions> {
     handles: SideTable.new(),
   })
 
-  var is_due = List.filled(all.size, true), due = Deque<u32>()
+  // The smallest function that's due goes first, so that a long one which calls many others waits
+  // for them to settle, and isn't inferred again for each.
+  sizes = program.functions.map(function => function.steps.size)
+  var is_due = List.filled(all.size, true), due = Heap<(Size, u32)>()
   for group in 0..groups.count {
-    for member in groups.members(group) { due.push_back(member) }
-    while due.pop_front() is some(index) {
+    for member in groups.members(group) { due.push((sizes[member], member), goes_first) }
+    while due.pop(goes_first) is some((_, index)) {
       is_due[index] = false
       regions = infer_function(program, all, index)
       has_changed = regions.scheme != all[index].scheme
@@ -58,7 +61,7 @@ pub fn infer(program: Program) -> List<Regions> {
       for caller in callers.successors(index) {
         if has_changed and not is_due[caller] {
           is_due[caller] = true
-          due.push_back(caller)
+          due.push((sizes[caller], caller), goes_first)
         }
       }
     }
@@ -66,6 +69,8 @@ pub fn infer(program: Program) -> List<Regions> {
 
   all
 }
+
+fn goes_first(a: (Size, u32), b: (Size, u32)) -> Bool { a < b }
 
 type Inference {
   program: read Program,
