@@ -8,7 +8,15 @@ pub type TypeId = index of Types.nodes
 // A function's parts are its parameters and then its result.
 pub type Shape = unknown | int | time | bool | text | cue | variable(Text) | list | tuple | function
 
-type Node { shape: Shape, parts: List<TypeId>, solution: TypeId? = none, last_search: Int = 0 }
+// A type's rank is at least that of each of its parts, so a search for an unknown can skip any type
+// of a lower rank.
+type Node {
+  shape: Shape,
+  parts: List<TypeId>,
+  rank: Size,
+  solution: TypeId? = none,
+  last_search: Int = 0,
+}
 
 pub type Types { nodes: List<Node> = [], searches: Int = 0 }
 
@@ -17,7 +25,7 @@ pub type Outcome = same | different | circular
 pub fn Types.new() -> Types { Types {} }
 
 pub fn Types.make(edit self, take shape: Shape, take parts: List<TypeId> = []) -> TypeId {
-  @nodes.push(Node { shape, parts })
+  @nodes.push(Node { shape, parts, rank: @nodes.size })
   TypeId(@nodes.size - 1)
 }
 
@@ -40,8 +48,7 @@ pub fn Types.unify(edit self, left: TypeId, right: TypeId) -> Outcome {
       // The newer of two unknowns points to the older, which keeps their chains short.
       solves_a = a.shape is :unknown and (b.shape is not :unknown or a > b)
       (unknown, solution) = if solves_a { (a, b) } else { (b, a) }
-      if @contains(solution, unknown) { return :circular }
-      unknown.solution = solution
+      if not @solve(unknown, solution) { return :circular }
     } else if a.shape != b.shape or a.parts.size != b.parts.size {
       return :different
     } else if not a.parts.is_empty() and not seen.has((a, b)) {
@@ -53,18 +60,23 @@ pub fn Types.unify(edit self, left: TypeId, right: TypeId) -> Outcome {
   :same
 }
 
-fn Types.contains(edit self, whole: TypeId, unknown: TypeId) -> Bool {
+// Makes an unknown stand for a type, unless that type contains it.
+fn Types.solve(edit self, unknown: TypeId, solution: TypeId) -> Bool {
   @searches += 1
-  var pending: List<TypeId> = [whole]
+  var pending: List<TypeId> = [solution], searched = List<TypeId>()
   while pending.pop() is some(next) {
     id = @solved(next)
-    if id == unknown { return true }
-    if id.last_search == @searches { continue }
+    if id == unknown { return false }
+    if id.rank < unknown.rank or id.last_search == @searches { continue }
     id.last_search = @searches
+    searched.push(id)
     pending.extend(id.parts)
   }
 
-  false
+  // These become parts of whatever has the unknown in it.
+  for id in searched { id.rank = unknown.rank }
+  unknown.solution = solution
+  true
 }
 
 const max_shown_bytes = 120

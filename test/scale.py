@@ -60,6 +60,9 @@ def long_programs_compile_within_a_second():
         "one-show": "show s {\n" + lines(lambda n: f'fire "e{n}" on {n} at {n}ms') + "}",
         "one-list": "show s { for c in [" + lines(lambda n: f'"e" on {n} at 0s,') + "] { fire c } }",
         "else-if": "show s { " + lines(lambda n: f'if {n} == 9 {{ fire "e" on 1 at 0s }} else') + "{} }",
+        "deep-types": "fn same(x: a) -> a { x } show s { let a0 = 1\n"
+        + lines(lambda n: f"let a{n + 1} = same((a{n}, fn() {{ a{n} }}))")
+        + "}",
         "closures": "show s { let f0 = fn() { 0 }\n"
         + lines(lambda n: f"let f{n + 1} = fn() {{ let (a, _) = (f{n}(), 1); a + 1 }}")
         + f'fire "e" on f{LINES}() at 0s }}',
@@ -85,6 +88,33 @@ def a_million_cues_run_in_seconds():
     run(10, "rehearse", SHOWS / "million.fuse", "--show", "streamed", "--summary", "--memory", "200")
 
 
+def each_kind_of_nesting_runs_or_gets_a_message():
+    """The checker's limit is all that keeps the later passes inside the stack."""
+    for opener, inmost, closer in [
+        ("{", "1", "}"),
+        ("(1, ", "1", ")"),
+        ("[1, ..", "[]", "]"),
+        ("same(", "1", ")"),
+        ("not ", "true", ""),
+        ("", "true", " and true"),
+        ("match 1 { _ => ", "1", " }"),
+        ("if ", "true", " { true } else { false }"),
+    ]:
+        for depth, exit_code in [(995, 0), (1005, 1)]:
+            nested(opener * depth + inmost + closer * depth, exit_code)
+
+    # Each of these is two levels, with its block.
+    for opener in ["if true { ", "for _ in 0..1 { ", "for _ in [1] { ", "fn() { "]:
+        for depth, exit_code in [(495, 0), (505, 1)]:
+            nested(opener * depth + "}" * depth, exit_code)
+
+
+def nested(value, exit_code):
+    text = f"fn same(x: a) -> a {{ x }} show s {{ let x = {value} }}"
+    done = run(5, "rehearse", saved("nested", text), exit_code=exit_code)
+    assert ("nested too deeply" in done.stderr) == (exit_code == 1), value[:40]
+
+
 def extremes_get_a_message():
     chain = saved("chain", "show s { let x = 1" + " + 1" * 1_000_000 + " }")
     assert "nested too deeply" in run(10, "check", chain, exit_code=1).stderr
@@ -98,4 +128,5 @@ def extremes_get_a_message():
 
 long_programs_compile_within_a_second()
 a_million_cues_run_in_seconds()
+each_kind_of_nesting_runs_or_gets_a_message()
 extremes_get_a_message()
