@@ -47,6 +47,78 @@ test "times and numbers don't mix by accident" {
   expect in_show(`let x = -true`) == "true `-` doesn't work on Bool"
 }
 
+// A value of each type, which is named for it.
+const samples: List<(Text, Text)> = [
+  ("int", "1"),
+  ("time", "1s"),
+  ("bool", "true"),
+  ("text", `"a"`),
+  ("cue", `"a" on 1 at 1s`),
+  ("unit", "()"),
+  ("ints", "[1]"),
+  ("times", "[1s]"),
+  ("pair", "(1, 1)"),
+  ("triple", "(1, 1, 1)"),
+  ("thunk", "fn() \{ 1 }"),
+  ("unary", "fn(n: Int) \{ n }"),
+]
+
+// Lists the samples that can take the place of the `?` in a show's body.
+fn accepted_in(body: Str) -> Text {
+  lets = samples.map(((name, value)) => "let {name} = {value}; ").join("")
+  samples
+    .map(sample => copy sample.0)
+    .filter(name => in_show(lets + body.replace("?", name)) == "ok")
+    .join(" ")
+}
+
+test accepted_in {
+  `let x = not ?`                             => "bool"
+  `let x = -?`                                => "int time"
+  `let x = ? and true`                        => "bool"
+  `let x = true and ?`                        => "bool"
+  `let x = ? or true`                         => "bool"
+  `let x = true or ?`                         => "bool"
+  `let x = ? on 1 at 1s`                      => "text"
+  `let x = "a" on ? at 1s`                    => "int"
+  `let x = "a" on 1 at ?`                     => "time"
+  `let x = ?.time`                            => "cue"
+  `let x = [1, ?]`                            => "int"
+  `let x = [1, ..?]`                          => "ints"
+  `let x = ?()`                               => "thunk"
+  `let x = ?(1)`                              => "unary"
+  `let x = unary(?)`                          => "int"
+  `let x = fn(t: Time) {}(?)`                 => "time"
+  `let x: (Int, Int) = ?`                     => "pair"
+  `let x = if true { 1 } else if true { ? } else { 1 }` => "int"
+  `let x = match 1 { 0 => 1s, _ => ? }`       => "time"
+  `fire ?`                                    => "cue"
+  `?; ()`                                     => "unit"
+  `if ? {}`                                   => "bool"
+  `if true {} else if ? {}`                   => "bool"
+  `if true { ? }`                             => "unit"
+  `for _ in ?..1 {}`                          => "int"
+  `for _ in 0..? {}`                          => "int"
+  `for _ in 0..1 { ? }`                       => "unit"
+  `for n in 0..1 { let x = [n, ?] }`          => "int"
+  `for _ in ? {}`                             => "ints times"
+  `for _ in ints { ? }`                       => "unit"
+  `for t in times { let x = [t, ?] }`         => "time"
+  `let () = ?`                                => "unit"
+  `let (_, _) = ?`                            => "pair"
+  `let [] = ?`                                => "ints times"
+  `let [1s] = ?`                              => "times"
+  `let [_, ..[1s]] = ?`                       => "times"
+  `let [_, ..rest] = ints; let x = [rest, ?]` => "ints"
+  `let true = ?`                              => "bool"
+}
+
+test "an operand of no known type is an Int, unless it's added to or compared with something" {
+  expect accepted_in(each(`let x = fn(a) { -a }(?)`, `let x = fn(a) { a + a }(?)`)) == "int"
+  expect accepted_in("let x = fn(a) \{ {each("a * 1s", "1s * a", "1s / a")} }(?)") == "int"
+  expect accepted_in("let x = fn(a) \{ {each("a + 1s", "1s - a", "a < 1s")} }(?)") == "time"
+}
+
 test "calls and names are checked" {
   expect in_show(`nope ()`) == "nope nothing is named `nope`"
   expect in_show(`{ let x = 1 }; let y = x`) == "x nothing is named `x`"
