@@ -33,6 +33,31 @@ test "operators group by strength, and then from the left" {
   expect grouped("f(a, (b),)(c).effect") == "f<a b><c>.effect"
 }
 
+// The box and the plain interpreter share the parser, so comparing them can't find its mistakes.
+test "each pair of operators groups as README.md says" {
+  loosest_first = ["or", "and", "== != < <= > >=", "+ -", "* / %"]
+  for first_strength, firsts in loosest_first {
+    for first in firsts.words() {
+      for second_strength, seconds in loosest_first {
+        for second in seconds.words() {
+          expect grouped("a {first} b {second} c")
+            == if first_strength >= second_strength {
+              "((a {first} b) {second} c)"
+            } else {
+              "(a {first} (b {second} c))"
+            }
+        }
+      }
+
+      expect grouped("-a {first} b") == "((-a) {first} b)"
+      expect grouped("not a {first} b")
+        == if first_strength < 2 { "((not a) {first} b)" } else { "(not (a {first} b))" }
+      expect grouped("a {first} b on c {first} d at e {first} f")
+        == "((a {first} b) on (c {first} d) at (e {first} f))"
+    }
+  }
+}
+
 test "a line goes on, unless it starts with a parenthesis or a minus" {
   expect grouped("a\n+ b\n on c\n at d") == "((a + b) on c at d)"
   expect grouped("a\n(b)\n-c") == "a; b; (-c)"

@@ -6,6 +6,7 @@ The limits are on processor time, so that a busy machine doesn't fail them.
 import os
 import pathlib
 import resource
+import signal
 import subprocess
 
 SHOWS = pathlib.Path(__file__).resolve().parent.parent / "shows"
@@ -126,7 +127,22 @@ def extremes_get_a_message():
     assert "firing:1:11: this fires more than 50,000,000" in run(30, "rehearse", firing, exit_code=1).stderr
 
 
+def lost_output_is_never_a_success():
+    for command in ["rehearse", "explain"]:
+        with open("/dev/full", "w") as full:
+            arguments = [os.environ["PROGRAM"], command, SHOWS / "opener.fuse"]
+            done = subprocess.run(arguments, stdout=full, stderr=subprocess.PIPE, text=True)
+        assert done.returncode == 4 and "output was lost" in done.stderr, done
+
+    arguments = [os.environ["PROGRAM"], "rehearse", SHOWS / "million.fuse", "--show", "streamed"]
+    with subprocess.Popen(arguments, stdout=subprocess.PIPE) as child:
+        child.stdout.read(1000)
+        child.stdout.close()
+    assert child.returncode == -signal.SIGPIPE, child.returncode  # A shell reports this as 141.
+
+
 long_programs_compile_within_a_second()
 a_million_cues_run_in_seconds()
 each_kind_of_nesting_runs_or_gets_a_message()
 extremes_get_a_message()
+lost_output_is_never_a_success()

@@ -33,6 +33,32 @@ test "lists, loops and recursion fire what the plain interpreter does" {
     == "1 cues"
 }
 
+// Returns the numbers that a show's body passes to `note`, in order.
+fn noted(body: Str) -> Text {
+  note = `fn note(n: Int, value: a) -> a { fire "note" on n at 0s; value }`
+  text = "{note} fn two(a: Int, b: Int) \{} show s \{ {body} }"
+  expect checked_run(text).ends_with(" cues")
+  plain.schedule_of(text).map(cue => "{cue.1}").join(" ")
+}
+
+test "everything is worked out once, from left to right" {
+  expect noted(
+    each(
+      `let x = note(1, 0) - note(2, 0) * note(3, 0)`,
+      `let x = note(1, "a") on note(2, 0) at note(3, 0s)`,
+      `let x = (note(1, 0), note(2, 0), note(3, 0))`,
+      `let x = [note(1, 0), note(2, 0), ..note(3, [])]`,
+      `let x = note(1, true) and note(2, false) and note(9, true) or note(3, true) or note(9, true)`,
+      `note(1, two)(note(2, 0), note(3, 0))`,
+      `two(note(1, 0), note(2, 0)); note(3, ())`,
+      `for n in note(1, 3)..note(2, 4) { note(n, ()) }`,
+      `for n in note(1, [2, 3]) { note(n, ()) }`,
+      `if note(1, false) { note(9, ()) } else if note(2, true) { note(3, ()) } else { note(9, ()) }`,
+      `match note(1, 2) { 1 => note(9, ()), 2 => note(2, ()), _ => note(9, ()) }; note(3, ())`,
+    )
+  ) == "1 2 3"
+}
+
 test "a closure can read what it captured after its maker has returned" {
   expect in_show(`let add = adder(4); let other = upto(9); ping(add(sum(other)))`) == "1 cues"
   expect in_show(
