@@ -141,6 +141,17 @@ test "a loop or a tail call that keeps nothing takes no more memory as it goes o
     == peak_words(lists + "\n" + text.replace("N", "500"))
 }
 
+test "a last call gives up its frame, though a later branch uses the function's arena" {
+  text = `
+    fn strobe(n: Int) {
+      let cue = "strobe" on 1 at n * 10ms
+      if n > 0 { fire cue; strobe(n - 1) } else { fire cue }
+    }
+    show s { strobe(1000) }
+    `
+  expect peak_words(text) == 8 + 2 + 3
+}
+
 test "each level of a recursion frees the list that the level below gave it" {
   // Without polymorphic recursion, all 200 copies of the list would share a region.
   text = `
