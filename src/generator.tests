@@ -97,6 +97,38 @@ pub fn program_without_types(seed: u64) -> Text {
   write(edit generator)
 }
 
+// A loop that's written as a last call, which is passed nothing that the loop made. Each round
+// makes values, and any of its branches may use them. Every round but the last does the same.
+pub fn loop_program(seed: u64, rounds: Size) -> Text {
+  var generator = Generator { ..Generator.new(seed), locals: [("any", :variable)] }
+  last_call = generator.branches_to("if left > 0 \{ go(left - 1, any, []) }", 3)
+  """
+    {library}
+    fn go(left: Int, any: a, nothing: [Cue]) \{ for cue in nothing \{ fire cue }; {last_call} }
+    show s \{ go({rounds}, 0, []) }
+    """
+}
+
+// Statements and then branches, of which the one that's taken ends with `goal`.
+fn Generator.branches_to(edit self, goal: Str, depth: Int) -> Text {
+  if depth == 0 { return goal }
+  statements = "{@statement(2)}; {@statement(2)}"
+  (mark, taken) = (@locals.size, @rng.below(3))
+  bodies = List.filled_by(3, index => {
+    if index != taken { return @body(mark, 2) }
+    body = "\{ {@branches_to(goal, depth - 1)} }"
+    @locals.truncate(mark)
+    body
+  })
+
+  if @rng.chance(0.5) {
+    "{statements}; if {taken} == 0 {bodies[0]} else if {taken} == 1 {bodies[1]} else {bodies[2]}"
+  } else {
+    arms = List.filled_by(3, index => "[{index}] => {bodies[index]}")
+    "{statements}; match [{taken}] \{ {arms.join(", ")} }"
+  }
+}
+
 fn write(edit generator: Generator) -> Text {
   var text = "{library}\n"
   for _ in 0..3 {

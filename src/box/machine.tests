@@ -152,6 +152,11 @@ test "a last call gives up its frame, though a later branch uses the function's 
   expect peak_words(text) == 8 + 2 + 3
 }
 
+test "a random loop of last calls takes no more memory as it goes on" (seed: u64) {
+  expect checked_run(generator.loop_program(seed, 2)).ends_with(" cues")
+  expect peak_words(generator.loop_program(seed, 20)) == peak_words(generator.loop_program(seed, 2))
+}
+
 test "each level of a recursion frees the list that the level below gave it" {
   // Without polymorphic recursion, all 200 copies of the list would share a region.
   text = `
