@@ -202,8 +202,7 @@ fn Emitter.try_to_leave_by(edit self, id: StepId, step: Step) -> Bool {
     return true
   }
 
-  if step.op is not :call(_) | :apply { return false }
-  if @frame.open.any(span => @regions.spans[span].last >= id) { return false }
+  if step.op is not :call(_) | :apply or @regions.calls_using_arenas.has(id) { return false }
   @add_pops(@frame.open.size)
   (callee, arguments) = @call_parts(id, step)
   @add(:tail_call(callee, arguments))

@@ -23,6 +23,19 @@ test "a last call gives up the frame, unless it needs one of the frame's arenas"
     .any(each => each is :tail_call(_, _))
 }
 
+// Whether the last of a text's routines, which is a lambda if there is one, has a tail call.
+fn gives_up_frame(text: Str) -> Bool {
+  program = compiler.compile(text)
+  routine = program.routines[program.routines.size - 1]
+  program.instructions[routine.entry..routine.end].any(each => each is :tail_call(_, _))
+}
+
+test "a lambda's last call gives up its frame, unless it needs one of the lambda's own arenas" {
+  text = `fn use(c: Cue) { fire c } show s { let c = "a" on 1 at 0s; fn() { let d = "b" on 1 at 0s; ? }() }`
+  expect gives_up_frame(text.replace("?", "if true \{ use(c) } else \{ fire d }"))
+  expect not gives_up_frame(text.replace("?", "if true \{ use(d) } else \{ fire c }"))
+}
+
 test "registers are used again, so a long show has a small frame" {
   lines = `let c = "a" on 1 + 2 at 0s; for i in 0..2 { if i == 0 { fire c } };`
   (short, long) =

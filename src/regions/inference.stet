@@ -24,6 +24,7 @@ pub data Regions {
   scheme: Scheme,
   passed: List<Region>,  // the regions in `scheme.fills`
   spans: List<Span>,
+  calls_using_arenas: Set<StepId>,  // the calls that touch an arena of the body that they're in
 
   // The regions that each step needs a handle for. A build has the one that it allocates in, a call
   // has those that it passes, and a lambda has its closure's and then those that it captures.
@@ -44,6 +45,7 @@ pub fn infer(program: Program) -> List<Regions> {
     scheme: Scheme {},
     passed: [],
     spans: [],
+    calls_using_arenas: Set(),
     handles: SideTable.new(),
   })
 
@@ -72,6 +74,9 @@ pub fn infer(program: Program) -> List<Regions> {
 
 fn goes_first(a: (Size, u32), b: (Size, u32)) -> Bool { a < b }
 
+// A call, the level of the body that it's in, and the regions and effects that it touches.
+data Call { id: StepId, level: Level, touched: List<Node> }
+
 type Inference {
   program: read Program,
   known: [Regions],
@@ -83,6 +88,7 @@ type Inference {
   level: Level = 1,
   touches: List<(StepId, Node)> = [],  // those of the bodies that haven't ended, in order
   lifetimes: List<(Region, StepId, StepId)> = [],
+  calls: List<Call> = [],
   lambda_levels: List<(StepId, Level)> = [],  // each lambda, and the level of its body
 }
 
@@ -109,7 +115,8 @@ fn infer_function(program: Program, known: [Regions], index: Size) -> Regions {
   passed = scheme.fills.map(slot => inference.unifier.root(own.slots[slot]))
   inference.settle_handles()
   spans = inference.spans()
-  Regions { scheme, passed, spans, handles: inference.handles }
+  calls_using_arenas = inference.calls_using_arenas(spans)
+  Regions { scheme, passed, spans, calls_using_arenas, handles: inference.handles }
 }
 
 // Infers a function's or a lambda's body, given its parameters' types and its result's. Returns the
@@ -142,8 +149,12 @@ fn Inference.block(edit self, block: Block, parameter_types: [Node]) -> Node {
   for index, parameter in block.parameters { @types[parameter] = parameter_types[index] }
   function = @function
   for id in block.steps {
-    value_type = @step(id, function.steps[id])
+    (step, start) = (function.steps[id], @touches.size)
+    value_type = @step(id, step)
     @types[id] = value_type
+    if step.op is :call(_) | :apply {
+      @calls.push(Call { id, level: @level, touched: @touches[start..].map(touch => touch.1) })
+    }
   }
 
   @types[block.result]
@@ -284,4 +295,26 @@ fn Inference.spans(edit self) -> List<Span> {
   }
 
   spans.sorted_by(span => span.first_filler)
+}
+
+fn Inference.calls_using_arenas(edit self, spans: [Span]) -> Set<StepId> {
+  arenas = Set.of(spans.map(span => span.region))
+  var found = Set<StepId>()
+  for call in replace(edit @calls, []) {
+    // An effect can stand for a long chain of closures, so it's explored only if need be.
+    var nodes = call.touched
+    if not @has_arena(nodes, call.level, arenas) {
+      @unifier.start_search()
+      nodes = call.touched.flat_map(node => @unifier.explore(node, call.level))
+    }
+
+    if @has_arena(nodes, call.level, arenas) { found.add(call.id) }
+  }
+
+  found
+}
+
+// Whether any of the nodes is a region whose arena is pushed by the body at this level.
+fn Inference.has_arena(edit self, nodes: [Node], level: Level, arenas: Set<Region>) -> Bool {
+  nodes.any(node => @unifier.level_of(node) == level and arenas.has(@unifier.root(node)))
 }
