@@ -39,3 +39,8 @@ test "bad tokens are pointed at" {
   expect mistake_in(each("9223372036854775808", "9223372036854775.808s"))
     == "0: this number is too large"
 }
+
+test "a comment can't hide the line after a lone carriage return" {
+  expect mistake_in("# first\rfire a\nfire b")
+    == "7: a line has to end with LF or CR LF, and this one doesn't"
+}
