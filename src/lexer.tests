@@ -44,3 +44,16 @@ test "a comment can't hide the line after a lone carriage return" {
   expect mistake_in("# first\rfire a\nfire b")
     == "7: a line has to end with LF or CR LF, and this one doesn't"
 }
+
+test "wherever an editor shows a new line, one starts or the show is refused" {
+  text = "a # b c\n- \"d e\" (f)\n# g"
+  at = each(0..=text.size)
+  line_break = each("\r\n", "\r", "\u{b}", "\u{c}", "\u{85}", "\u{2028}", "\u{2029}")
+  (written, shown) = (text[..at] + line_break + text[at..], text[..at] + "\n" + text[at..])
+  if mistake_in(written) == "none" {
+    expect tokenize(written).map(token => (copy token.kind, token.starts_line))
+      == tokenize(shown).map(token => (copy token.kind, token.starts_line))
+  } else {
+    expect line_break != "\r\n" or mistake_in(shown) != "none"
+  }
+}
