@@ -42,6 +42,7 @@
 - `==` and `!=` work on Int, Time, Bool and Text, and `<` on Int and Time.
 - A local closure has just one type. If nothing has yet given a type to a parameter that's used with
   an operator, it's an Int, unless it's added to or compared with something else.
+- Lines end with LF or CR LF. Any other line break, such as a lone CR, is a mistake, even in a comment.
 - A line that starts with `(` or `-` begins a new statement. Any other operator continues the last.
 - A text has no escapes, and can't hold a quote, a line break or a control character.
 - Expressions can nest 1,000 deep, where a block is a level and so is each operator in a chain. Blocks,

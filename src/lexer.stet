@@ -1,5 +1,6 @@
 // Splits a show's source into tokens.
 import scan
+import unicode
 import ./source { Mistake }
 
 // Keywords and punctuation. A mark has to come before any shorter one that it starts with.
@@ -64,7 +65,9 @@ pub fn tokenize(text: Str) -> List<Token> {
     gap = input.offset()
     first = input.skip_to_token()
     at = input.offset()
-    starts_line = input.text_since(gap).has('\n')
+    skipped = input.text_since(gap)
+    check_line_ends(skipped, gap)
+    starts_line = skipped.has('\n')
     kind: Kind = match first {
       none => :end
       some('0'..='9') => read_number(edit input)
@@ -74,6 +77,19 @@ pub fn tokenize(text: Str) -> List<Token> {
 
     tokens.push(Token { kind, at, starts_line })
     if first is none { return tokens }
+  }
+}
+
+// An editor can show these as new lines, and then a comment would hide what looks like code.
+fn check_line_ends(skipped: Str, start: Size) {
+  for (offset, c) in unicode.char_indices(skipped) {
+    is_break = c is '\r' | '\u{b}' | '\u{c}' | '\u{85}' | '\u{2028}' | '\u{2029}'
+    if is_break and not skipped[offset..].starts_with("\r\n") {
+      fail Mistake {
+        at: start + offset,
+        message: "a line has to end with LF or CR LF, and this one doesn't",
+      }
+    }
   }
 }
 
