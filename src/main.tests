@@ -170,3 +170,14 @@ test "a byte-order mark isn't part of the first line" with scenarios {
       == "a.fuse:1:6: this character means nothing here\n  show $\n       ^\n"
   })
 }
+
+test "a region that holds what a closure captured says so" with scenarios {
+  text = `
+    fn plan() -> fn() { let cues = ["a" on 1 at 0s]; fn() { for cue in cues { fire cue } } }
+    show s { plan()() }
+    `
+  with_file(text, () => {
+    expect run_command("rehearse a.fuse").stdout
+      .contains(" 72  r1: closures and captured values from plan, in s at 2:10\n")
+  })
+}
