@@ -2,6 +2,7 @@
 // on plain lists, and whenever one grows it counts them all again. Its sizes are README.md's.
 import scan
 import ./box/code { Callee, Code, Register }
+import ./regions/unifier { Content }
 import ./syntax { Operator }
 
 // A row of the report, in bytes.
@@ -82,6 +83,11 @@ fn Recount.get(self, register: Register) -> Int { @frame().words[register] }
 fn Recount.all(self, registers: [Register]) -> List<Int> { registers.map(each => @get(each)) }
 fn Recount.set(edit self, register: Register, word: Int) { @frame().words[register] = word }
 
+// What the report says that an arena holds, which has to fit all that's stored in it.
+fn Recount.content_of(self, handle: Register) -> Content {
+  @program.regions[@arenas[@get(handle)].region].content
+}
+
 fn Recount.store(edit self, handle: Int, words: [Int]) -> Int {
   edit arena = @arenas[handle]
   expect arena.is_open
@@ -142,8 +148,18 @@ fn Recount.step(edit self) {
       expect @arenas[handle].depth == @frames.size
       @arenas[handle].is_open = false
     }
-    :build(target, handle, words) => @set(target, @store(@get(handle), @all(words)))
+    :build(target, handle, words) => {
+      expect match @content_of(handle) {
+        :lists => words.size == 2
+        :cues => words.size == 3
+        :closures => false
+        else => true
+      }
+
+      @set(target, @store(@get(handle), @all(words)))
+    }
     :closure(target, handle, routine, captured) => {
+      expect @content_of(handle) is not :lists | :tuples | :cues
       @set(target, @store(@get(handle), [Int(routine)] + @all(captured)))
     }
     :load(target, address, index) => @set(target, @load(@get(address), index))
