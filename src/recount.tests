@@ -52,7 +52,7 @@ fn name_of(program: Code, holder: Holder, text: Str) -> Text {
     :region(index) => {
       region = program.regions[index]
       from = if region.callee is some(name) { " from {name}" } else { "" }
-      "r{index + 1}: {region.content}{from}, in {region.owner} at {place(text, region.at)}"
+      "r{index + 1}: {region.content.description}{from}, in {region.owner} at {place(text, region.at)}"
     }
     :frames(index) => {
       routine = program.routines[index]

@@ -31,7 +31,7 @@ pub fn place(lines: scan.LineIndex, at: Size) -> Text {
 
 pub fn region_text(index: Size, region: Region, lines: scan.LineIndex) -> Text {
   origin = if region.callee is some(name) { " from {name}" } else { "" }
-  "r{index + 1}: {region.content}{origin}, in {region.owner} at {place(lines, region.at)}"
+  "r{index + 1}: {region.content.description}{origin}, in {region.owner} at {place(lines, region.at)}"
 }
 
 pub fn routine_text(routine: Routine, lines: scan.LineIndex) -> Text {

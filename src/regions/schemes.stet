@@ -16,6 +16,7 @@ pub data Scheme {
   latent: List<(Slot, Slot)> = [],  // a closure's effect, and something that it includes
   touches: List<Slot> = [],         // what a call may read or allocate in
   fills: List<Slot> = [],           // the regions that it may allocate in, which callers pass to it
+  mixed: List<Slot> = [],           // the closures' regions that house other kinds of value
 }
 
 // One use of a scheme. `types` has the parameters' types and then the result's.
@@ -73,6 +74,10 @@ pub fn Scheme.instantiate(
   slots = spreader.slots
   for (slot, earlier) in @same { unifier.unify(slots[earlier], slots[slot]) }
   for (effect, part) in @latent { unifier.include(slots[effect], slots[part]) }
+  for slot in @mixed {
+    unifier.unify(slots[slot], unifier.fresh(:region(:mixed), level))
+  }
+
   Instance { types, slots }
 }
 
@@ -87,6 +92,7 @@ pub fn generalize(edit unifier: Unifier, slots: [Node], touched: [Node], filled:
   }
 
   for node, slot in slot_of {
+    if unifier.kind_of(node) is :region(:mixed) { scheme.mixed.push(slot) }
     if unifier.kind_of(node) is not :effect { continue }
     for part in slots_reached(edit unifier, [node], slot_of) {
       if part != slot { scheme.latent.push((slot, part)) }

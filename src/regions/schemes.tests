@@ -22,5 +22,5 @@ test "a region that only a closure's effect reaches is housed with the closure" 
   unifier.include(inner, captured)
   unifier.include(slots[3], inner)
   expect generalize(edit unifier, slots, [], [captured, local])
-    == Scheme { latent: [(3, 2)], fills: [2] }
+    == Scheme { latent: [(3, 2)], fills: [2], mixed: [2] }
 }

@@ -7,8 +7,14 @@
 pub type Node = index of Unifier.entries
 pub type Level = Size
 
-// What a region holds.
-pub type Content = lists | tuples | cues | closures
+// What a region holds. Types keep these apart, except where a closure houses what it captured.
+pub table Content | description: Str {
+  lists           | "lists"
+  tuples          | "tuples"
+  cues            | "cues"
+  closures        | "closures"
+  mixed           | "closures and captured values"
+}
 
 // An effect's parts are the regions and effects that it includes. A boxed type's first part is its
 // region. After that, a list has its item's type, a tuple has its fields' types, and a closure has
@@ -78,6 +84,7 @@ pub fn Unifier.unify(edit self, left: Node, right: Node) {
     @lift(kept, level)
     @lift(merged, level)
     merged.parent = kept
+    if kept.kind is :region(_) and merged.kind != kept.kind { kept.kind = :region(:mixed) }
     parts = replace(edit merged.parts, [])
     if kept.kind is :effect {
       kept.parts.append(parts)
