@@ -67,6 +67,18 @@ def long_programs_compile_within_a_second():
         "closures": "show s { let f0 = fn() { 0 }\n"
         + lines(lambda n: f"let f{n + 1} = fn() {{ let (a, _) = (f{n}(), 1); a + 1 }}")
         + f'fire "e" on f{LINES}() at 0s }}',
+        "twin-types": "show s { let (a0, b0) = (1, 2)\n"
+        + lines(lambda n: f"let a{n + 1} = (a{n}, [a{n}]); let b{n + 1} = (b{n}, [b{n}]); let _ = [a{n}, b{n}]")
+        + "}",
+        "wide-tuples": "show s { let t = (" + "1, " * 800 + ")\n"
+        + lines(lambda n: "let (" * (n % 80 == 0) + "".join(f"x{n}_{i}, " for i in range(10)) + ") = t" * (n % 80 == 79))
+        + "}",
+        "nested-lambdas": "show s {"
+        + "".join(f"let a{n} = [];\n" for n in range(LINES // 2))
+        + "fn() {" * 330
+        + "".join(f"let _ = [1, ..a{n}]\n" for n in range(LINES // 2))
+        + "}()" * 330
+        + "}",
     }
 
     for name, text in programs.items():
