@@ -31,13 +31,9 @@ def saved(name, text):
     return name
 
 
-def lines(line):
-    return "".join(line(n) + "\n" for n in range(LINES))
-
-
-def dispatcher(step):
+def dispatcher(step, count):
     """A long function that calls many short ones, which call it back and pass a cue along."""
-    states = range(LINES // 2)
+    states = range(count // 2)
     arms = "".join(f'{n} => f{n}(n, "e" on 1 at 0s)\n' for n in states)
     onward = {n: f"f{n + step}(n, c)" if n + step in states else "fire c" for n in states}
     return (
@@ -46,18 +42,23 @@ def dispatcher(step):
     )
 
 
-def long_programs_compile_within_a_second():
+def long_programs(count):
+    """Programs of about `count` lines, each of which is hard on some pass."""
+
+    def lines(line):
+        return "".join(line(n) + "\n" for n in range(count))
+
     finale = (SHOWS / "finale.fuse").read_text()
-    programs = {
+    return {
         "functions": finale
         + lines(lambda n: f"fn f{n}(cs: [Cue]) -> [Cue] {{ map(f{n + 1}(cs), later({n}ms)) }}")
-        + f"fn f{LINES}(cs: [Cue]) -> [Cue] {{ cs }} show s {{ for c in f0(wave(1)) {{ fire c }} }}",
+        + f"fn f{count}(cs: [Cue]) -> [Cue] {{ cs }} show s {{ for c in f0(wave(1)) {{ fire c }} }}",
         "one-recursion": lines(
             lambda n: f"fn f{n}(n: Int, a: [Cue], b: [Cue], c: [Cue]) -> fn() -> [Cue] {{ if n == {n}"
-            f" {{ fn() {{ {'[]' if n else 'a'} }} }} else {{ f{(n + 1) % LINES}(n, b, c, a) }} }}"
+            f" {{ fn() {{ {'[]' if n else 'a'} }} }} else {{ f{(n + 1) % count}(n, b, c, a) }} }}"
         )
         + "show s { let cues = f1(0, [], [], [])() }",
-        **{f"dispatcher{step:+}": dispatcher(step) for step in [1, -1]},
+        **{f"dispatcher{step:+}": dispatcher(step, count) for step in [1, -1]},
         "one-show": "show s {\n" + lines(lambda n: f'fire "e{n}" on {n} at {n}ms') + "}",
         "one-list": "show s { for c in [" + lines(lambda n: f'"e" on {n} at 0s,') + "] { fire c } }",
         "else-if": "show s { " + lines(lambda n: f'if {n} == 9 {{ fire "e" on 1 at 0s }} else') + "{} }",
@@ -66,7 +67,7 @@ def long_programs_compile_within_a_second():
         + "}",
         "closures": "show s { let f0 = fn() { 0 }\n"
         + lines(lambda n: f"let f{n + 1} = fn() {{ let (a, _) = (f{n}(), 1); a + 1 }}")
-        + f'fire "e" on f{LINES}() at 0s }}',
+        + f'fire "e" on f{count}() at 0s }}',
         "twin-types": "show s { let (a0, b0) = (1, 2)\n"
         + lines(lambda n: f"let a{n + 1} = (a{n}, [a{n}]); let b{n + 1} = (b{n}, [b{n}]); let _ = [a{n}, b{n}]")
         + "}",
@@ -74,17 +75,25 @@ def long_programs_compile_within_a_second():
         + lines(lambda n: "let (" * (n % 80 == 0) + "".join(f"x{n}_{i}, " for i in range(10)) + ") = t" * (n % 80 == 79))
         + "}",
         "nested-lambdas": "show s {"
-        + "".join(f"let a{n} = [];\n" for n in range(LINES // 2))
+        + "".join(f"let a{n} = [];\n" for n in range(count // 2))
         + "fn() {" * 330
-        + "".join(f"let _ = [1, ..a{n}]\n" for n in range(LINES // 2))
+        + "".join(f"let _ = [1, ..a{n}]\n" for n in range(count // 2))
         + "}()" * 330
         + "}",
     }
 
-    for name, text in programs.items():
+
+def long_programs_compile_within_a_second():
+    for name, text in long_programs(LINES).items():
         run(1, "check", saved(name, text))
         run(5, "explain", name)
         run(5, "rehearse", name)
+
+
+def longer_programs_compile_at_the_same_rate():
+    """Work that grows with the square of the length shows here, well before it breaks the rule."""
+    for name, text in long_programs(8 * LINES).items():
+        run(8, "check", saved(name, text))
 
 
 def a_million_cues_run_in_seconds():
@@ -154,6 +163,7 @@ def lost_output_is_never_a_success():
 
 
 long_programs_compile_within_a_second()
+longer_programs_compile_at_the_same_rate()
 a_million_cues_run_in_seconds()
 each_kind_of_nesting_runs_or_gets_a_message()
 extremes_get_a_message()
