@@ -57,6 +57,14 @@ pub fn Types.unify(edit self, left: TypeId, right: TypeId) -> Outcome {
     }
   }
 
+  // Types that are now the same become one, so that their parts are never compared again. That
+  // waits until here, since a message about two that differ has to show both.
+  for (one, other) in seen {
+    (a, b) = (@solved(one), @solved(other))
+    if a == b { continue }
+    if (a.rank, a) > (b.rank, b) { a.solution = b } else { b.solution = a }
+  }
+
   :same
 }
 

@@ -21,3 +21,24 @@ test "an unknown is refused just the types that a full search finds it in" (seed
     }
   }
 }
+
+test "types that were unified are written alike, and stay free of cycles" (seed: u64) {
+  var rng = random.new(seed), types = Types.new()
+  var made: List<TypeId> = [types.make(:unknown), types.make(:int)]
+  for _ in 0..40 {
+    (a, b) = (made[rng.below(made.size)], made[rng.below(made.size)])
+    match rng.below(6) {
+      0 => made.push(types.make(:unknown))
+      1 => made.push(types.make(:list, [a]))
+      2 => made.push(types.make(:tuple, [a, b]))
+      else => if types.unify(a, b) is :same { expect types.text(a) == types.text(b) }
+    }
+
+    // A search for an unknown relies on this.
+    for whole in made {
+      rank = types.nodes[Int(types.solved(whole))].rank
+      expect types.parts(whole).all(part => types.nodes[Int(types.solved(part))].rank <= rank)
+      expect not types.parts(whole).any(part => plainly_contains(types, part, types.solved(whole)))
+    }
+  }
+}

@@ -210,11 +210,7 @@ fn Inference.step(edit self, id: StepId, step: Step) -> Node {
       @handles[id] = [region]
       whole
     }
-    :load(layout, index) => {
-      (whole, _, words) = @touch_layout(id, layout)
-      @unify_inputs(step, [whole])
-      words[index]
-    }
+    :load(layout, index) => @load(id, step, layout, index)
     :fire => {
       @unify_inputs(step, [@touch_layout(id, :cue).0])
       @word
@@ -251,6 +247,19 @@ fn Inference.step(edit self, id: StepId, step: Step) -> Node {
   }
 }
 
+fn Inference.load(edit self, id: StepId, step: Step, layout: Layout, index: Size) -> Node {
+  // A tuple's type is used as it is, since making a new one for each field would be quadratic.
+  loaded = @types[step.inputs[0]]
+  if layout is :tuple(_) and @unifier.kind_of(loaded) is :boxed {
+    @touches.push((id, @unifier.part_of(loaded, 0)))
+    return @unifier.part_of(loaded, 1 + index)
+  }
+
+  (whole, _, words) = @touch_layout(id, layout)
+  @unify_inputs(step, [whole])
+  words[index]
+}
+
 // Making a closure touches all that calling it would, since it captures handles for those regions.
 fn Inference.lambda(edit self, id: StepId, block: Block) -> Node {
   signature = @unknowns(block.parameters.size + 1)
@@ -273,11 +282,23 @@ fn Inference.settle_handles(edit self) {
   }
 
   for (id, level) in @lambda_levels {
-    start = @function.steps[id].blocks[0].start
-    needed = Set.of(@handles.items[Int(start)..Int(id)].flat_map(regions => regions))
+    var needed = Set<Region>()
+    @gather_handles(@function.steps[id].blocks[0], edit needed)
     for region in needed {
       if @unifier.level_of(region) < level { @handles[id].push(region) }
     }
+  }
+}
+
+// An inner lambda already has the handles that its body needs, so that body isn't looked at again.
+fn Inference.gather_handles(self, block: Block, edit needed: Set<Region>) {
+  for id in block.steps {
+    step = @function.steps[id]
+    if step.op is not :lambda {
+      for inner in step.blocks { @gather_handles(inner, edit needed) }
+    }
+
+    needed.extend(@handles[id])
   }
 }
 

@@ -53,6 +53,7 @@ pub fn Unifier.root(edit self, node: Node) -> Node {
 
 pub fn Unifier.kind_of(edit self, node: Node) -> Kind { @root(node).kind }
 pub fn Unifier.level_of(edit self, node: Node) -> Level { @root(node).level }
+pub fn Unifier.part_of(edit self, node: Node, index: Size) -> Node { @root(node).parts[index] }
 
 // Moves a node, and all that it leads to, out to a level.
 pub fn Unifier.lift(edit self, node: Node, level: Level) {
