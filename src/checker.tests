@@ -138,5 +138,5 @@ test "a function can't assume anything about its type variables" {
 
 test "a very long chain of operators is refused, and doesn't overflow the stack" {
   expect in_show("let x = 1" + " + 1".repeat(900)) == "ok"
-  expect in_show("let x = 1" + " + 1".repeat(5000)) == "s something in `s` is nested too deeply"
+  expect in_show("let x = 1" + " + 1".repeat(5000)) == "+ this is nested too deeply"
 }
