@@ -132,9 +132,10 @@ def each_kind_of_nesting_runs_or_gets_a_message():
 
 
 def nested(value, exit_code):
-    text = f"fn same(x: a) -> a {{ x }} show s {{ let x = {value} }}"
+    text = f"fn same(x: a) -> a {{ x }} show s {{\n let x = {value}\n let y = 1 }}"
     done = run(5, "rehearse", saved("nested", text), exit_code=exit_code)
     assert ("nested too deeply" in done.stderr) == (exit_code == 1), value[:40]
+    assert exit_code == 0 or done.stderr.startswith("nested:2:"), (value[:40], done.stderr[:80])
 
 
 def extremes_get_a_message():
