@@ -11,6 +11,7 @@ type Checker {
   types: Types = Types.new(),
   locals: Scope<TypeId> = Scope.new(),
   type_variables: Map<Text, TypeId> = Map(),  // those in the current function's signature
+  latest: Size = 0,                           // the place of the expression that was last entered
 }
 
 // What a type variable's name stands for: a type that the function mustn't look into, a type that
@@ -29,10 +30,7 @@ pub fn check(program: Program) {
 
   for function in program.functions {
     checker.check_function(function) catch TooDeep(_) {
-      fail Mistake {
-        at: function.at,
-        message: "something in `{function.name}` is nested too deeply",
-      }
+      fail Mistake { at: checker.latest, message: "this is nested too deeply" }
     }
   }
 }
@@ -165,6 +163,7 @@ fn Checker.check_is(edit self, expr: Expr, shape: Shape) -> TypeId {
 fn Checker.check(edit self, expr: Expr, expected: TypeId) {
   max_depth syntax.max_nesting
 
+  @latest = expr.at
   found = match expr.form {
     :literal(literal) => @literal(literal)
     :name(name) => @look_up(expr.at, name)
