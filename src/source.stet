@@ -18,3 +18,7 @@ expect describe(Mistake { at: 7, message: "no" }, "a.fuse", "one\n\té two\r\nth
   == "a.fuse:2:3: no\n   é two\n    ^"
 
 expect describe(Mistake { at: 0, message: "no" }, "a.fuse", "") == "a.fuse:1:1: no\n  \n  ^"
+
+// Each of these characters is two columns wide.
+expect describe(Mistake { at: 7, message: "no" }, "a.fuse", "花火 x")
+  == "a.fuse:1:4: no\n  花火 x\n       ^"
