@@ -1,5 +1,6 @@
 // Places in a show's source text, and the messages that point at them.
 import scan
+import unicode
 
 // Something that's wrong with a show. `at` is a byte offset into its source.
 pub data Mistake { at: Size, message: Text }
@@ -10,7 +11,7 @@ pub fn describe(mistake: Mistake, file_name: Str, text: Str) -> Text {
   (start, end) = (text[..mistake.at].cut_last('\n'), text[mistake.at..].cut('\n'))
   before = start.1 else start.0
   line = "{before}{end.0}".trim_end().replace("\t", " ")
-  caret = "^".pad_start(before.char_count() + 1)
+  caret = "^".pad_start(unicode.display_width(before.replace("\t", " ")) + 1)
   "{file_name}:{position.line}:{position.column}: {mistake.message}\n  {line}\n  {caret}"
 }
 
