@@ -192,7 +192,9 @@ pub fn Memory.push_arena(edit self, region: Size) -> Int {
   index * slot_offsets + slot.base
 }
 
-// A slot keeps a small buffer for its next arena, and gives a large one back to the host.
+// The first slots each keep a small buffer for their next arena. Any other buffer goes back to the
+// host, so that it holds little more than the box does.
+const kept_slots = 4096
 const kept_words = 64
 
 // Frees the newest arena.
@@ -208,7 +210,12 @@ pub fn Memory.pop_arena(edit self) {
   below = slot.words.first() else panic("no arena is open")
   @meter.release(slot.account, slot.words.size)
   slot.base += slot.words.size
-  if slot.words.size > kept_words { slot.words = [] } else { slot.words.clear() }
+  if slot.words.size > kept_words or @top > kept_slots {
+    slot.words = []
+  } else {
+    slot.words.clear()
+  }
+
   @top = below
   @arenas = proof_only(@arenas[..@arenas.size - 1])
 }
