@@ -3,7 +3,7 @@ import cli
 import io
 import scan
 import settings
-import ./box/code { Code }
+import ./box/code { Code, Routine }
 import ./box/machine
 import ./box/memory { max_words, word_bytes }
 import ./compiler
@@ -58,6 +58,16 @@ fn SourceFile.complain(self, mistake: Mistake) {
 }
 
 fn main() -> u8 {
+  // The rehearsals get the box and the show that were asked for, and their exit code is passed on.
+  claim before rehearse_all(_, _, passed) {
+    any cli.read<Options> returned options {
+      options.command is :rehearse(_, asked) and identical(passed, asked)
+    }
+  }
+
+  claim every rehearse_all returned code { result == code }
+  claim if result == 0 and rehearse_all called { rehearse_all returned 0 }
+
   options = cli.read<Options>("fuse") catch e { return cli.report(e) }
   named = match options.command {
     :rehearse(named, _) | :explain(named) | :check(named) => named
@@ -83,6 +93,10 @@ fn main() -> u8 {
   }
 }
 
+spec fn is_asked_for(routine: Routine, options: Rehearse) -> Bool {
+  routine.kind is :show and (options.show is none or options.show == routine.name)
+}
+
 // A show that goes wrong doesn't stop the others. A mistake's exit code wins over a lack of memory.
 fn rehearse_all(file: SourceFile, program: Code, options: Rehearse) -> u8 {
   claim before rehearse(_, _, _, passed) { passed.memory == options.memory }
@@ -90,9 +104,19 @@ fn rehearse_all(file: SourceFile, program: Code, options: Rehearse) -> u8 {
     every rehearse returned code { code == 0 }
   }
 
+  // No show that was asked for is skipped.
+  claim if succeeds {
+    every index in 0..program.routines.size {
+      if is_asked_for(program.routines[index], options) { rehearse(show: index) returned _ }
+    }
+  }
+
   var codes = List<u8>()
   for index, routine in program.routines {
     invariant every rehearse returned code { codes.has(code) }
+    invariant every earlier in 0..index {
+      if is_asked_for(program.routines[earlier], options) { rehearse(show: earlier) returned _ }
+    }
 
     if routine.kind is not :show or (options.show is some(name) and name != routine.name) {
       continue
@@ -127,10 +151,14 @@ fn rehearse(file: SourceFile, program: Code, show: Size, options: Rehearse) -> u
   }
 
   // What's reported is the run's own, and a show that's said to fit held no more than the box has.
-  claim before report.totals(_, _, peak) {
+  claim before report.totals(_, counted, peak) {
     8 * peak <= options.memory.bytes and any machine.rehearse returned run {
-      run.outcome is :finished(_) and peak == run.meter.peak
+      run.outcome is :finished(schedule) and counted == schedule and peak == run.meter.peak
     }
+  }
+
+  claim before report.write_schedule(_, listed, _) {
+    any machine.rehearse returned run { run.outcome is :finished(schedule) and listed == schedule }
   }
 
   claim before report.breakdown(_, meter, _) {

@@ -62,6 +62,7 @@ pub fn rehearse(
 
   claim is_most_held(result.meter.peak)
   claim (result.outcome is :out_of_memory(_)) == has_asked_for_more_than(limit)
+  claim (result.outcome is :finished(_)) == (Machine.run returned _)
   claim if result.outcome is :finished(schedule) { schedule.map(cue => cue.time).is_sorted() }
 
   var machine = Machine {
@@ -107,6 +108,7 @@ fn Machine.run(edit self, program: Code, show: Size) {
   claim @memory.meter.limit == old @memory.meter.limit
   claim @memory.meter.size() == old @memory.meter.size()
   claim is_most_held(@memory.meter.peak)
+  claim if succeeds { @next == end_of_show }
   claim (fails memory.Full) == has_asked_for_more_than(@memory.meter.limit)
 
   @enter(program, show, end_of_show)
