@@ -6,7 +6,21 @@
   schedule doesn't count. If a real box has to queue its cues in the same memory, the peak is too low.
 - **Is 50 million cues enough for one show?** The spec speaks of a million, and gives no limit. But
   the schedule isn't in the box, so a loop that fired forever used up the computer's memory. We stop a
-  show, as a mistake, when it fires more than 50 million.
+  show, as a mistake, when it fires more than 50 million. A show at that limit takes about 2.3 GB of
+  the computer's memory.
+- **Should a rehearsal give up on a loop that never ends?** One that neither fires nor keeps anything,
+  such as a countdown that steps past 0, runs until it's interrupted, with no message, and the shows
+  after it aren't rehearsed. A limit on steps would point at it, but would also refuse a long, correct
+  show. The spec gives no limit, so we have none.
+- **Do the compiled code and its texts take the box's memory?** We take it that they're stored apart,
+  so they don't count toward the peak. If a real box loads them into the same memory, the peak is too
+  low, and most of all for a long show that's written out cue by cue.
+- **May a closure keep all that it has returned?** A million cues from a named function peak at a few
+  hundred bytes, but from one closure at 24 MB. The spec lets inference keep values longer, so we do.
+  Giving closures region parameters would end that, and is a large change.
+- **Does the one-second rule cover any few thousand lines?** A recursion is inferred again whenever
+  more is learned about one of its parameters. So 4,000 functions that pass ten closures or twenty cues
+  around one ring, in over a megabyte of source, can take a second or more. We've left that.
 - **Does "every value" include numbers?** We give a region to every list, tuple, cue and closure. A
   number, a time, a Bool or a text is one word, and lives in the value or the call frame that holds
   it. Frames are pushed and popped too, and count toward the peak.
@@ -24,10 +38,8 @@
 
 ## Other rules
 - The box has 1 GiB unless `--memory` says otherwise, so that an endless recursion gets a message. The
-  most is 4 GiB, which is what an address has room for. K, M and G are powers of 1,024.
-- A rehearsal has no time limit, so an endless loop that neither fires nor keeps anything runs until
-  it's interrupted.
-- The compiled code and its texts don't count toward the peak.
+  most is 4 GiB, which is what an address has room for. K, M and G are powers of 1,024, and so are
+  KB, MB and GB.
 - Each show is rehearsed on an empty box, in the file's order. One that goes wrong prints no schedule,
   and doesn't stop the others. If one has a mistake and another doesn't fit, the exit code is 1.
 - Output that can't be written exits with 4, or with 141 if a pipe closes during a schedule.
