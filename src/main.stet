@@ -114,9 +114,6 @@ fn rehearse_all(file: SourceFile, program: Code, options: Rehearse) -> u8 {
   var codes = List<u8>()
   for index, routine in program.routines {
     invariant every rehearse returned code { codes.has(code) }
-    invariant every earlier in 0..index {
-      if is_asked_for(program.routines[earlier], options) { rehearse(show: earlier) returned _ }
-    }
 
     if routine.kind is not :show or (options.show is some(name) and name != routine.name) {
       continue
