@@ -66,7 +66,12 @@ fn main() -> u8 {
   }
 
   claim every rehearse_all returned code { result == code }
-  claim if result == 0 and rehearse_all called { rehearse_all returned 0 }
+
+  // If a rehearsal was asked for, nothing but its success exits with 0.
+  claim cli.read<Options> called
+  claim result != 0
+    or rehearse_all returned 0
+    or not any cli.read<Options> returned options { options.command is :rehearse(_, _) }
 
   options = cli.read<Options>("fuse") catch e { return cli.report(e) }
   named = match options.command {
