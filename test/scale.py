@@ -110,6 +110,11 @@ def a_million_cues_run_in_seconds():
     run(10, "rehearse", SHOWS / "million.fuse", "--show", "streamed", "--summary", "--memory", "200")
 
 
+def cues_on_one_line_run_in_seconds():
+    cues = "".join(f'fire "e" on {n} at 0s;' for n in range(250_000))
+    assert "fires 250,000 cues" in run(10, "rehearse", saved("one-line", f"show s {{ {cues} }}")).stdout
+
+
 def each_kind_of_nesting_runs_or_gets_a_message():
     """The checker's limit is all that keeps the later passes inside the stack."""
     for opener, inmost, closer in [
@@ -166,6 +171,7 @@ def lost_output_is_never_a_success():
 long_programs_compile_within_a_second()
 longer_programs_compile_at_the_same_rate()
 a_million_cues_run_in_seconds()
+cues_on_one_line_run_in_seconds()
 each_kind_of_nesting_runs_or_gets_a_message()
 extremes_get_a_message()
 lost_output_is_never_a_success()
