@@ -27,7 +27,7 @@ def run(seconds, *arguments, exit_code=0):
 
 
 def saved(name, text):
-    pathlib.Path(name).write_text(text)
+    pathlib.Path(name).write_text(text, encoding="utf-8")
     return name
 
 
@@ -115,6 +115,15 @@ def cues_on_one_line_run_in_seconds():
     assert "fires 250,000 cues" in run(10, "rehearse", saved("one-line", f"show s {{ {cues} }}")).stdout
 
 
+def layout_does_not_slow_any_command():
+    """This has each kind of place that's printed: a region, a callee's region and a lambda."""
+    parts = [f'fire "é" on {n} at 0s; fire cue(); fn() {{ fire cue() }}();' for n in range(40_000)]
+    for gap in ["\n", "\r\n", " "]:
+        saved("layout", gap.join(['fn cue() -> Cue { "花火" on 1 at 0s }', "show s {", *parts, "}"]))
+        for command in ["check", "explain", "rehearse"]:
+            run(8, command, "layout")
+
+
 def each_kind_of_nesting_runs_or_gets_a_message():
     """The checker's limit is all that keeps the later passes inside the stack."""
     for opener, inmost, closer in [
@@ -171,6 +180,7 @@ def lost_output_is_never_a_success():
 long_programs_compile_within_a_second()
 longer_programs_compile_at_the_same_rate()
 a_million_cues_run_in_seconds()
+layout_does_not_slow_any_command()
 cues_on_one_line_run_in_seconds()
 each_kind_of_nesting_runs_or_gets_a_message()
 extremes_get_a_message()
