@@ -5,7 +5,7 @@ import scan
 import ./generator
 import ./lexer { Kind, Token }
 import ./listing
-import ./source { Mistake }
+import ./source { Lines, Mistake }
 import ./trial
 
 type Verdict = refused(Mistake) | ran | faulted | unfinished | no_show
@@ -16,7 +16,7 @@ fn verdict(text: Str, max_steps: Size? = none) -> Verdict {
     return :refused(mistake)
   }
 
-  _ = listing.listing(program, scan.LineIndex.new(text))
+  _ = listing.listing(program, Lines.new(text))
   if not program.routines.any(routine => routine.kind is :show) { return :no_show }
   ending = trial.checked_run(text, max_steps)
   if ending == "unfinished" {

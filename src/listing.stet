@@ -1,14 +1,14 @@
 // Prints the compiled form, so that a designer can see why a value lives as long as it does.
-import scan
 import ./box/code { Callee, Code, Instruction, Register, Routine }
 import ./box/memory { word_bytes }
 import ./report
+import ./source { Lines }
 
-pub fn listing(program: Code, lines: scan.LineIndex) -> Text {
+pub fn listing(program: Code, lines: Lines) -> Text {
   program.routines.map(routine => routine_listing(program, routine, lines)).join("\n")
 }
 
-fn routine_listing(program: Code, routine: Routine, lines: scan.LineIndex) -> Text {
+fn routine_listing(program: Code, routine: Routine, lines: Lines) -> Text {
   var text = match routine.kind {
     :function => routine.signature
     :show => "show {routine.name}"
@@ -33,7 +33,7 @@ fn callee_text(program: Code, callee: Callee) -> Text {
   }
 }
 
-fn instruction_text(program: Code, instruction: Instruction, lines: scan.LineIndex) -> Text {
+fn instruction_text(program: Code, instruction: Instruction, lines: Lines) -> Text {
   match instruction {
     :constant(target, word) => "x{target} = {word}"
     :move(target, from) => "x{target} = x{from}"

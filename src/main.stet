@@ -1,7 +1,6 @@
 // The `fuse` command. It reads the arguments and the file, and prints what the other modules make.
 import cli
 import io
-import scan
 import settings
 import ./box/code { Code, Routine }
 import ./box/machine
@@ -9,7 +8,7 @@ import ./box/memory { max_words, word_bytes }
 import ./compiler
 import ./listing
 import ./report
-import ./source { Mistake }
+import ./source { Lines, Mistake }
 
 // Compiles firework shows, and rehearses them on a simulated firing box.
 data Options { command: Command }
@@ -51,7 +50,7 @@ const exit_usage: u8 = 2
 const exit_too_big: u8 = 3
 const exit_output_lost: u8 = 4
 
-data SourceFile { name: Text, text: Str, lines: scan.LineIndex }
+data SourceFile { name: Text, text: Str, lines: Lines }
 
 fn SourceFile.complain(self, mistake: Mistake) {
   io.print_error(source.describe(mistake, @name, @text))
@@ -80,7 +79,7 @@ fn main() -> u8 {
 
   contents = io.read_text(named.path()) catch e { return io.report(exit_usage, "fuse: {e}") }
   text = contents.trim_prefix("\u{feff}")  // Some editors start a file with a byte-order mark.
-  file = SourceFile { name: named.text(), text, lines: scan.LineIndex.new(text) }
+  file = SourceFile { name: named.text(), text, lines: Lines.new(text) }
   program = compiler.compile(file.text) catch mistake {
     file.complain(mistake)
     return exit_mistake

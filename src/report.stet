@@ -1,10 +1,10 @@
 // What a designer reads after a rehearsal: the firing schedule, and the peak memory by region.
-import scan
 import unicode
 import ./box/code { Code, Region, Routine }
 import ./box/machine { Firing }
 import ./box/memory { word_bytes }
 import ./box/meter { Meter, Words }
+import ./source { Lines }
 
 // Writes a time as minutes and seconds, such as 1:02.500.
 fn clock(time: Int) -> Text {
@@ -24,17 +24,17 @@ pub fn write_schedule<E>(program: Code, schedule: [Firing], add: fn([u8]) fails 
   add("\n")
 }
 
-pub fn place(lines: scan.LineIndex, at: Size) -> Text {
+pub fn place(lines: Lines, at: Size) -> Text {
   position = lines.position(at)
   "{position.line}:{position.column}"
 }
 
-pub fn region_text(index: Size, region: Region, lines: scan.LineIndex) -> Text {
+pub fn region_text(index: Size, region: Region, lines: Lines) -> Text {
   origin = if region.callee is some(name) { " from {name}" } else { "" }
   "r{index + 1}: {region.content.description}{origin}, in {region.owner} at {place(lines, region.at)}"
 }
 
-pub fn routine_text(routine: Routine, lines: scan.LineIndex) -> Text {
+pub fn routine_text(routine: Routine, lines: Lines) -> Text {
   if routine.kind is :lambda { "the fn at {place(lines, routine.at)}" } else { routine.name }
 }
 
@@ -56,7 +56,7 @@ fn listed_accounts(meter: Meter) -> List<Int> {
 }
 
 // Lists every region and kind of frame that the run used.
-pub fn breakdown(program: Code, meter: Meter, lines: scan.LineIndex) -> Text {
+pub fn breakdown(program: Code, meter: Meter, lines: Lines) -> Text {
   var rows: List<List<Text>> = [["at the peak", "at most", "bytes held by"]]
   for account in listed_accounts(meter) {
     holder = if program.regions.get(account) is some(region) {

@@ -1,5 +1,4 @@
 // Runs a program on the box, and holds the run against everything that can judge it.
-import scan
 import ./box/code { Code }
 import ./box/machine { rehearse }
 import ./box/memory
@@ -8,6 +7,7 @@ import ./compiler
 import ./plain
 import ./recount { Row }
 import ./report
+import ./source { Lines }
 
 pub fn last_show(program: Code) -> Size {
   program.routines.find_last_where(routine => routine.kind is :show) else panic("there's no show")
@@ -47,7 +47,7 @@ pub fn checked_run(text: Str, max_steps: Size? = none) -> Text {
 fn check_rows(program: Code, text: Str, meter: Meter, box_bytes: Int) {
   counted = recount.rows(program, last_show(program), box_bytes, text)
   expect 8 * meter.peak == counted.sum(row => row.at_peak)
-  check_table(report.breakdown(program, meter, scan.LineIndex.new(text)), counted)
+  check_table(report.breakdown(program, meter, Lines.new(text)), counted)
 }
 
 // Checks that a printed table has just these rows, with the largest share of the peak first.
