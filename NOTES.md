@@ -1,29 +1,7 @@
 # Notes
 
 ## Open questions
-- **Does the schedule count against the box's memory?** The spec doesn't say. We take it that `fire`
-  hands a cue to the firing circuit, so a cue counts until its arena is popped, and the finished
-  schedule doesn't count. If a real box has to queue its cues in the same memory, the peak is too low.
-- **Is 50 million cues enough for one show?** The spec speaks of a million, and gives no limit. But
-  the schedule isn't in the box, so a loop that fired forever used up the computer's memory. We stop a
-  show, as a mistake, when it fires more than 50 million. A show at that limit takes about 2.3 GB of
-  the computer's memory.
-- **Should a rehearsal give up on a loop that never ends?** One that neither fires nor keeps anything,
-  such as a countdown that steps past 0, runs until it's interrupted, with no message, and the shows
-  after it aren't rehearsed. A limit on steps would point at it, but would also refuse a long, correct
-  show. The spec gives no limit, so we have none.
-- **Do the compiled code and its texts take the box's memory?** We take it that they're stored apart,
-  so they don't count toward the peak. If a real box loads them into the same memory, the peak is too
-  low, and most of all for a long show that's written out cue by cue.
-- **May a closure keep all that it has returned?** A million cues from a named function peak at a few
-  hundred bytes, but from one closure at 24 MB. The spec lets inference keep values longer, so we do.
-  Giving closures region parameters would end that, and is a large change.
-- **Does the one-second rule cover any few thousand lines?** A recursion is inferred again whenever
-  more is learned about one of its parameters. So 4,000 functions that pass ten closures or twenty cues
-  around one ring, in over a megabyte of source, can take a second or more. We've left that.
-- **Does "every value" include numbers?** We give a region to every list, tuple, cue and closure. A
-  number, a time, a Bool or a text is one word, and lives in the value or the call frame that holds
-  it. Frames are pushed and popped too, and count toward the peak.
+None.
 
 ## Rules that must always hold
 1. No value is read after its arena has gone.
@@ -34,9 +12,25 @@
 4. If I'm told that a show fits in a box, it never held more than the box has.
 5. Memory comes back only when the newest arena or frame is popped, and a pop harms nothing else.
 6. A mistake in my show gets a message that points at it, and never a crash or a wrong schedule.
-7. A few thousand lines compile within a second, and a million cues run in seconds.
+7. A few thousand lines compile within a second, and a million cues run in seconds. The one exception
+   is below.
+8. A script has every cue of the schedule exactly once, and no other, and each is seen at its
+   scheduled time.
+9. A script never uses a pin twice, breaks a gap, or needs more pins, stock or memory than there is.
+10. A million cues get their script, or their refusal, in seconds.
 
 ## Other rules
+- The schedule takes none of the box's memory. `fire` hands a cue to the firing circuit, so a cue
+  counts only until its arena is popped. The compiled code, its texts and the rig take none either.
+- A show is stopped, as a mistake, when it fires more than 50 million cues.
+- There's no limit on steps. A loop that never ends, and neither fires nor keeps anything, runs until
+  it's interrupted, with no message, and the shows after it aren't rehearsed.
+- A closure may keep all that it has returned. A million cues from a named function peak at a few
+  hundred bytes, but from one closure at 24 MB.
+- A ring of thousands of functions that pass many closures or cues around, such as 4,000 that pass ten
+  closures or twenty cues, may take over a second to compile.
+- Every list, tuple, cue and closure has a region. A number, a time, a Bool or a text has none: it's
+  one word of the value or the frame that holds it. Frames count toward the peak.
 - The box has 1 GiB unless `--memory` says otherwise, so that an endless recursion gets a message. The
   most is 4 GiB, which is what an address has room for. K, M and G are powers of 1,024, and so are
   KB, MB and GB.
@@ -59,3 +53,19 @@
 - A text has no escapes, and can't hold a quote, a line break or a control character.
 - Expressions can nest 1,000 deep, where a block is a level and so is each operator in a chain. Blocks,
   lists, matches and chains of `else if` can be any length.
+
+### Rigs and scripts
+- `script` stops at the first of these that goes wrong: reading and compiling the show's file, choosing
+  the show, reading the rig, and the rehearsal. Only then is the schedule held against the rig.
+- Reading a rig stops at its first mistake. Of two declarations that clash, the later is the mistake.
+  A bad `memory` line is one even if `--memory` overrides it. A rig that isn't UTF-8 is unreadable.
+- A time in a rig needs its unit, even `0s`. Pins and stock can be 0.
+- A cue ignites at preroll + time − lift. That has to be from 0 to 2^63 − 1 ms, the most that a show's
+  own numbers can hold. Only the result has to fit.
+- Rows are in order of ignition, with ties in the schedule's order, and a channel's pins are taken in
+  that order. Two ignitions that are exactly a gap apart are allowed.
+- A refusal has every problem, once for each channel or effect, in the order that their cues ignite.
+  A cue that breaks one rule still counts toward the others. An undeclared channel has no pins or gap
+  to break, and an undeclared effect has no stock and no lift.
+- Of two ignitions that are too close, the later one breaks the gap. A message gives the time that its
+  cue is seen, as the schedule prints it, and quotes only the part of a long line that's near the `fire`.
