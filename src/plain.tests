@@ -20,8 +20,8 @@ type Value =
 
 type Scope = List<(Text, Frozen<Value>)>
 
-// A time, a channel and an effect.
-pub type Firing = (Int, Int, Text)
+// A time, a channel, an effect and the place of the `fire`.
+pub type Firing = (Int, Int, Text, Size)
 
 pub type Ending = finished(schedule: List<Firing>) | faulted(Mistake) | unfinished
 
@@ -40,9 +40,9 @@ pub fn ending_of(text: Str, max_steps: Size?) -> Ending {
   :finished(plain.fired.sorted_by(firing => firing.0))
 }
 
-pub fn schedule_of(text: Str) -> List<Firing> {
+pub fn schedule_of(text: Str) -> List<(Int, Int, Text)> {
   :finished(schedule) = ending_of(text, none) else panic("the show didn't finish")
-  schedule
+  schedule.map(((time, channel, effect, _)) => (time, channel, effect))
 }
 
 fn literal_value(literal: Literal) -> Value {
@@ -275,7 +275,7 @@ fn Plain.fire(edit self, at: Size, cue: Value) {
     fail Mistake { at, message: "this fires a cue on a channel below 0" }
   }
 
-  @fired.push((time, channel, effect))
+  @fired.push((time, channel, effect, at))
 }
 
 test "the plain interpreter sorts cues by time, and keeps the order of a tie" {

@@ -30,7 +30,9 @@ pub fn checked_run(text: Str, max_steps: Size? = none) -> Text {
 
   run = rehearse(program, show, memory.max_words)
   :finished(schedule) = run.outcome else panic("the box stopped: {run.outcome}")
-  expect schedule.map(cue => (cue.time, cue.channel, program.texts[cue.effect])) == expected
+  expect expected == schedule.map(cue => {
+    (cue.time, cue.channel, program.texts[cue.effect], program.places[cue.fired_by])
+  })
 
   // Everything was given back, and the peak is the very smallest box that the show fits in.
   expect run.meter.total == 0

@@ -1,12 +1,13 @@
 // Runs a compiled show on the simulated box.
 import ../source { Mistake }
 import ../syntax { Operator }
-import ./code { Callee, Code, Register }
+import ./code { Callee, Code, Label, Register }
 import ./memory { Memory }
 import ./meter { Meter, Words }
 
-// `effect` is an index into the code's texts, and `time` is in milliseconds.
-pub data Firing { time: Int, channel: Int, effect: Size }
+// `effect` is an index into the code's texts, and `time` is in milliseconds. A schedule can have
+// millions of these, so the effect and the instruction that fired it share a word.
+pub data Firing { time: Int, channel: Int, effect: u32, fired_by: Label }
 
 pub type Outcome = finished(schedule: List<Firing>) | out_of_memory(at: Size) | faulted(Mistake)
 
@@ -194,7 +195,7 @@ fn Machine.fire(edit self, cue: Int) {
   if time < 0 { fail Fault.negative_time }
   if channel < 0 { fail Fault.negative_channel }
   if @fired.size >= @max_cues { fail TooManyCues {} }
-  @fired.push(Firing { time, channel, effect })
+  @fired.push(Firing { time, channel, effect: u32(effect), fired_by: u32(@next - 1) })
 }
 
 inline fn calculate(operator: Operator, a: Int, b: Int) -> Int {
