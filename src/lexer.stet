@@ -55,7 +55,7 @@ pub type Kind = mark(Mark) | name(Text) | number(Int) | time(Int) | text(Text) |
 pub data Token { kind: Kind, at: Size, starts_line: Bool }
 
 const digits = ascii_set("0123456789")
-const name_bytes = ascii_set_where(c => c is 'a'..='z' | 'A'..='Z' | '0'..='9' | '_')
+pub const name_bytes = ascii_set_where(c => c is 'a'..='z' | 'A'..='Z' | '0'..='9' | '_')
 const marks: Map<Text, Mark> = Map.of(Mark.all, mark => (copy mark.spelling, mark))
 
 // The last token is always `:end`.
@@ -81,7 +81,7 @@ pub fn tokenize(text: Str) -> List<Token> {
 }
 
 // An editor can show these as new lines, and then a comment would hide what looks like code.
-fn check_line_ends(skipped: Str, start: Size) {
+pub fn check_line_ends(skipped: Str, start: Size) {
   for (offset, c) in unicode.char_indices(skipped) {
     is_break = c is '\r' | '\u{b}' | '\u{c}' | '\u{85}' | '\u{2028}' | '\u{2029}'
     if is_break and not skipped[offset..].starts_with("\r\n") {

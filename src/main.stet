@@ -1,10 +1,10 @@
 // The `fuse` command. It reads the arguments and the file, and prints what the other modules make.
 import cli
 import io
-import settings
 import ./box/code { Code, Routine }
 import ./box/machine
-import ./box/memory { max_words, word_bytes }
+import ./box/memory { word_bytes }
+import ./box/size { BoxSize, usual_size }
 import ./compiler
 import ./listing
 import ./report
@@ -19,30 +19,15 @@ type Command =
   | check(file: cli.File)               // look for mistakes, and run nothing
 
 data Rehearse {
-  show: Text?,                                   // rehearse only this show
-  memory: BoxSize = BoxSize { bytes: 1 << 30 },  // the box's memory, such as 4096, 64K or 2M
-  summary: Bool,                                 // leave out the schedule
+  show: Text?,                   // rehearse only this show
+  memory: BoxSize = usual_size,  // the box's memory, such as 4096, 64K or 2M
+  summary: Bool,                 // leave out the schedule
 }
 
 Options is cli.Cli { command as "COMMAND" }
 
 Rehearse is cli.Cli {
   show as "--show NAME", memory as "--memory SIZE", summary as "--summary"
-}
-
-data BoxSize { bytes: Size }
-
-BoxSize is Shown {
-  fn text(self) -> Text { "{@bytes}" }
-}
-
-BoxSize is FromText {
-  misfit = "must be a size of at most 4G, such as 64K"
-
-  fn read(text: Str) -> BoxSize? {
-    bytes = try settings.SizeBase.binary.parse_size(text)
-    if bytes <= max_words * word_bytes { BoxSize { bytes } } else { none }
-  }
 }
 
 const exit_mistake: u8 = 1
