@@ -7,7 +7,7 @@ import ./box/meter { Meter, Words }
 import ./source { Lines }
 
 // Writes a time as minutes and seconds, such as 1:02.500.
-fn clock(time: Int) -> Text {
+pub fn clock(time: Int) -> Text {
   "{time / 60_000}:{(time / 1000 % 60).zero_pad(2)}.{(time % 1000).zero_pad(3)}"
 }
 
