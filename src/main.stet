@@ -1,13 +1,17 @@
-// The `fuse` command. It reads the arguments and the file, and prints what the other modules make.
+// The `fuse` command. It reads the arguments and the files, and prints what the other modules make.
 import cli
 import io
 import ./box/code { Code, Routine }
-import ./box/machine
+import ./box/machine { Firing }
 import ./box/memory { word_bytes }
 import ./box/size { BoxSize, usual_size }
 import ./compiler
 import ./listing
+import ./refusals
 import ./report
+import ./rig { Rig }
+import ./script
+import ./sheets
 import ./source { Lines, Mistake }
 
 // Compiles firework shows, and rehearses them on a simulated firing box.
@@ -15,6 +19,7 @@ data Options { command: Command }
 
 type Command =
   | rehearse(file: cli.File, Rehearse)  // print each show's schedule and peak memory
+  | script(file: cli.File, Script)      // print a show's firing script for a rig
   | explain(file: cli.File)             // print the inferred regions and the compiled form
   | check(file: cli.File)               // look for mistakes, and run nothing
 
@@ -24,10 +29,21 @@ data Rehearse {
   summary: Bool,                 // leave out the schedule
 }
 
+data Script {
+  rig: cli.File,     // the site's channels and effects
+  show: Text?,       // the show to script, if the file has several
+  memory: BoxSize?,  // the box's memory, in place of the rig's
+  pull: Bool,        // print what to take from the store instead
+}
+
 Options is cli.Cli { command as "COMMAND" }
 
 Rehearse is cli.Cli {
   show as "--show NAME", memory as "--memory SIZE", summary as "--summary"
+}
+
+Script is cli.Cli {
+  rig as "--rig RIG", show as "--show NAME", memory as "--memory SIZE", pull as "--pull"
 }
 
 const exit_mistake: u8 = 1
@@ -36,6 +52,13 @@ const exit_too_big: u8 = 3
 const exit_output_lost: u8 = 4
 
 data SourceFile { name: Text, text: Str, lines: Lines }
+
+fn SourceFile.new(name: Str, contents: Str) -> SourceFile {
+  from contents
+
+  text = contents.trim_prefix("\u{feff}")  // Some editors start a file with a byte-order mark.
+  SourceFile { name, text, lines: Lines.new(text) }
+}
 
 fn SourceFile.complain(self, mistake: Mistake) {
   io.print_error(source.describe(mistake, @name, @text))
@@ -59,12 +82,11 @@ fn main() -> u8 {
 
   options = cli.read<Options>("fuse") catch e { return cli.report(e) }
   named = match options.command {
-    :rehearse(named, _) | :explain(named) | :check(named) => named
+    :rehearse(named, _) | :script(named, _) | :explain(named) | :check(named) => named
   }
 
   contents = io.read_text(named.path()) catch e { return io.report(exit_usage, "fuse: {e}") }
-  text = contents.trim_prefix("\u{feff}")  // Some editors start a file with a byte-order mark.
-  file = SourceFile { name: named.text(), text, lines: Lines.new(text) }
+  file = SourceFile.new(named.text(), contents)
   program = compiler.compile(file.text) catch mistake {
     file.complain(mistake)
     return exit_mistake
@@ -72,6 +94,7 @@ fn main() -> u8 {
 
   match options.command {
     :rehearse(_, choices) => rehearse_all(file, program, choices)
+    :script(_, choices) => script_chosen(file, program, choices)
     :explain(_) => {
       io.write_stdout(listing.listing(program, file.lines))
       0
@@ -112,15 +135,24 @@ fn rehearse_all(file: SourceFile, program: Code, options: Rehearse) -> u8 {
     codes.push(rehearse(file, program, index, options))
   }
 
-  if codes.is_empty() {
-    if options.show is some(name) {
-      return io.report(exit_usage, "fuse: there's no show named {name}")
-    }
+  if codes.is_empty() { return report_no_show(options.show) }
+  codes.filter(code => code != 0).min() else 0
+}
 
-    return io.report(exit_mistake, "fuse: this file has no show")
+fn report_no_show(asked: Text?) -> u8 {
+  if asked is some(name) {
+    return io.report(exit_usage, "fuse: there's no show named {name}")
   }
 
-  codes.filter(code => code != 0).min() else 0
+  io.report(exit_mistake, "fuse: this file has no show")
+}
+
+fn does_not_fit(name: Str, box_bytes: Size) -> Text {
+  "{name} doesn't fit in {box_bytes.with_commas()} bytes"
+}
+
+fn ran_out(at: Size, name: Str, box_bytes: Size) -> Mistake {
+  Mistake { at, message: "{does_not_fit(name, box_bytes)}, and runs out here" }
 }
 
 fn rehearse(file: SourceFile, program: Code, show: Size, options: Rehearse) -> u8 {
@@ -165,10 +197,9 @@ fn rehearse(file: SourceFile, program: Code, show: Size, options: Rehearse) -> u
       0
     }
     :out_of_memory(at) => {
-      verdict = "{name} doesn't fit in {box_bytes.with_commas()} bytes"
       io.write_stdout(report.breakdown(program, run.meter, file.lines))
-      io.write_stdout("\n{verdict}. Above is the most that it held.\n")
-      file.complain(Mistake { at, message: "{verdict}, and runs out here" })
+      io.write_stdout("\n{does_not_fit(name, box_bytes)}. Above is the most that it held.\n")
+      file.complain(ran_out(at, name, box_bytes))
       exit_too_big
     }
     :faulted(mistake) => {
@@ -177,4 +208,68 @@ fn rehearse(file: SourceFile, program: Code, show: Size, options: Rehearse) -> u
       exit_mistake
     }
   }
+}
+
+// Chooses the one show that's to be scripted, and reads its rig.
+fn script_chosen(file: SourceFile, program: Code, options: Script) -> u8 {
+  var shows = List<Size>()
+  for index, routine in program.routines {
+    if routine.kind is :show and (options.show is none or options.show == routine.name) {
+      shows.push(index)
+    }
+  }
+
+  if shows.is_empty() { return report_no_show(options.show) }
+  if shows.size > 1 {
+    return io.report(exit_usage, "fuse: this file has several shows, so choose one with --show")
+  }
+
+  contents = io.read_text(options.rig.path()) catch e { return io.report(exit_usage, "fuse: {e}") }
+  rig_file = SourceFile.new(options.rig.text(), contents)
+  site = rig.parse(rig_file.text) catch mistake {
+    rig_file.complain(mistake)
+    return exit_mistake
+  }
+
+  script_show(file, program, shows[0], site, options)
+}
+
+fn script_show(file: SourceFile, program: Code, show: Size, site: Rig, options: Script) -> u8 {
+  box_bytes = (options.memory else site.memory else usual_size).bytes
+  run = machine.rehearse(program, show, box_bytes / word_bytes)
+  match run.outcome {
+    :finished(schedule) => print_script(file, program, schedule, site, options.pull)
+    :out_of_memory(at) => {
+      file.complain(ran_out(at, program.routines[show].name, box_bytes))
+      exit_too_big
+    }
+    :faulted(mistake) => {
+      file.complain(mistake)
+      exit_mistake
+    }
+  }
+}
+
+fn print_script(
+  file: SourceFile,
+  program: Code,
+  schedule: [Firing],
+  site: Rig,
+  is_pull: Bool,
+) -> u8 {
+  rows = script.plan(schedule, program.texts, site) catch refusal {
+    refusals.explain(refusal, schedule, program, mistake => {
+      io.print_error(source.describe_briefly(mistake, file.name, file.text, file.lines))
+    })
+
+    return exit_mistake
+  }
+
+  io.with_stdout(add => if is_pull {
+    sheets.write_pull_list(schedule, program.texts, site, add)
+  } else {
+    sheets.write_script(rows, program.texts, add)
+  })
+
+  0
 }
