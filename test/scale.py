@@ -110,6 +110,31 @@ def a_million_cues_run_in_seconds():
     run(10, "rehearse", SHOWS / "million.fuse", "--show", "streamed", "--summary", "--memory", "200")
 
 
+def a_million_cues_get_their_script_in_seconds():
+    rig = saved("million.rig", 'preroll 3s\nchannel 0..500 pins 2000 gap 500ms\neffect "silver willow" lift 1s')
+    times = sorted((n * 7919 % 1_000_000, n % 500) for n in range(1_000_000))
+    expected = [f'{t + 2000},{channel},{t // 500 + 1},"silver willow",{t}' for t, channel in times]
+    arguments = ["script", SHOWS / "million.fuse", "--show", "streamed", "--rig", rig]
+    assert run(10, *arguments).stdout.split("\n")[1:] == expected + [""]
+    assert run(10, *arguments, "--pull").stdout == 'effect,used,left\n"silver willow",1000000,\n'
+
+
+def a_rig_can_declare_a_million_channels():
+    show = saved("spread", 'show s { for n in 0..1000000 { fire "e" on n * 4294967296 at n * 7919 % 1000 * 1s } }')
+    channels = "".join(f"channel {n * 7919 % 1_000_000 << 32} pins 1\n" for n in range(1_000_000))
+    assert run(15, "script", show, "--rig", saved("wide.rig", channels + 'effect "e"')).stdout.count("\n") == 1_000_001
+    done = run(15, "script", show, "--rig", saved("wide.rig", channels + "channel 1..9000000000 pins 1"), exit_code=1)
+    assert done.stderr.startswith("wide.rig:1000001:9: channel 4294967296 is already declared")
+
+
+def a_million_problems_are_told_in_seconds():
+    """Each points far into a long file, and into a long line."""
+    padding = "# é\n" * 200_000 + "show s {" + " " * 1_000_000
+    show = saved("astray", padding + 'for n in 0..1000000 { fire "e" on n at 0s } }')
+    done = run(15, "script", show, "--rig", saved("bare.rig", 'effect "e"'), exit_code=1)
+    assert done.stdout == "" and done.stderr.count("astray:200001:1000031: ") == 1_000_000
+
+
 def cues_on_one_line_run_in_seconds():
     cues = "".join(f'fire "e" on {n} at 0s;' for n in range(250_000))
     assert "fires 250,000 cues" in run(10, "rehearse", saved("one-line", f"show s {{ {cues} }}")).stdout
@@ -164,9 +189,10 @@ def extremes_get_a_message():
 
 
 def lost_output_is_never_a_success():
-    for command in ["rehearse", "explain"]:
+    script = ["script", "--rig", SHOWS / "lake.rig"]
+    for command in [["rehearse"], ["explain"], script, [*script, "--pull"]]:
         with open("/dev/full", "w") as full:
-            arguments = [os.environ["PROGRAM"], command, SHOWS / "opener.fuse"]
+            arguments = [os.environ["PROGRAM"], *command, SHOWS / "opener.fuse"]
             done = subprocess.run(arguments, stdout=full, stderr=subprocess.PIPE, text=True)
         assert done.returncode == 4 and "output was lost" in done.stderr, done
 
@@ -180,6 +206,9 @@ def lost_output_is_never_a_success():
 long_programs_compile_within_a_second()
 longer_programs_compile_at_the_same_rate()
 a_million_cues_run_in_seconds()
+a_million_cues_get_their_script_in_seconds()
+a_rig_can_declare_a_million_channels()
+a_million_problems_are_told_in_seconds()
 layout_does_not_slow_any_command()
 cues_on_one_line_run_in_seconds()
 each_kind_of_nesting_runs_or_gets_a_message()
