@@ -74,6 +74,15 @@ fn main() -> u8 {
 
   claim every rehearse_all returned code { result == code }
 
+  // So does a script.
+  claim before script_chosen(_, _, passed) {
+    any cli.read<Options> returned options {
+      options.command is :script(_, asked) and identical(passed, asked)
+    }
+  }
+
+  claim every script_chosen returned code { result == code }
+
   // If a rehearsal was asked for, nothing but its success exits with 0.
   claim cli.read<Options> called
   claim result != 0
@@ -212,6 +221,15 @@ fn rehearse(file: SourceFile, program: Code, show: Size, options: Rehearse) -> u
 
 // Chooses the one show that's to be scripted, and reads its rig.
 fn script_chosen(file: SourceFile, program: Code, options: Script) -> u8 {
+  claim before script_show(_, _, show, site, passed) {
+    identical(passed, options)
+      and program.routines[show].kind is :show
+      and (options.show is none or options.show == program.routines[show].name)
+      and any rig.parse returned parsed { identical(site, parsed) }
+  }
+
+  claim if succeeds and result == 0 { script_show returned 0 }
+
   var shows = List<Size>()
   for index, routine in program.routines {
     if routine.kind is :show and (options.show is none or options.show == routine.name) {
@@ -235,6 +253,18 @@ fn script_chosen(file: SourceFile, program: Code, options: Script) -> u8 {
 }
 
 fn script_show(file: SourceFile, program: Code, show: Size, site: Rig, options: Script) -> u8 {
+  // What's scripted is the schedule of a run that fit in the box: --memory's, or else the rig's.
+  claim before print_script(_, _, scripted, passed, _) {
+    identical(passed, site) and any machine.rehearse(_, asked, _, _) returned run {
+      asked == show
+        and run.outcome is :finished(schedule)
+        and scripted == schedule
+        and 8 * run.meter.peak <= (options.memory?.bytes else site.memory?.bytes else (1 << 30))
+    }
+  }
+
+  claim if succeeds and result == 0 { print_script returned 0 }
+
   box_bytes = (options.memory else site.memory else usual_size).bytes
   run = machine.rehearse(program, show, box_bytes / word_bytes)
   match run.outcome {
@@ -257,6 +287,18 @@ fn print_script(
   site: Rig,
   is_pull: Bool,
 ) -> u8 {
+  // Nothing is written but a plan that the rig can fire.
+  claim before script.plan(planned, texts, passed) {
+    planned == schedule and texts == program.texts and identical(passed, site)
+  }
+
+  claim before io.with_stdout(_) { script.plan returned _ }
+  claim before sheets.write_script(written, _, _) {
+    any script.plan returned rows { written == rows }
+  }
+
+  claim if succeeds { (result == 0) == (script.plan returned _) }
+
   rows = script.plan(schedule, program.texts, site) catch refusal {
     refusals.explain(refusal, schedule, program, mistake => {
       io.print_error(source.describe_briefly(mistake, file.name, file.text, file.lines))

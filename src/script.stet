@@ -20,24 +20,107 @@ pub type Problem =
 // Each problem has the first row that it's found in, and they're in the order of those rows.
 pub data Refusal { problems: Map<Problem, Row> }
 
+spec fn is_in_order(rows: [Row]) -> Bool {
+  every j in 0..rows.size {
+    every i in 0..j { rows[i].ignite <= rows[j].ignite }
+  }
+}
+
+spec fn takes_pins_in_turn(rows: [Row]) -> Bool {
+  every i in 0..rows.size {
+    rows[i].pin == 1 + rows[..i].count(row => row.cue.channel == rows[i].cue.channel)
+  }
+}
+
+spec fn shares_no_pin(rows: [Row]) -> Bool {
+  every j in 0..rows.size {
+    every i in 0..j {
+      rows[i].cue.channel != rows[j].cue.channel or rows[i].pin != rows[j].pin
+    }
+  }
+}
+
+spec fn has_every_pin(rows: [Row], rig: Rig) -> Bool {
+  every row in rows {
+    rig.channel(row.cue.channel) is some(range) and row.pin <= range.pins
+  }
+}
+
+spec fn keeps_every_gap(rows: [Row], rig: Rig) -> Bool {
+  every j in 0..rows.size {
+    every i in 0..j {
+      if rows[i].cue.channel == rows[j].cue.channel
+          and rig.channel(rows[j].cue.channel) is some(range) {
+        rows[j].ignite - rows[i].ignite >= range.gap
+      }
+    }
+  }
+}
+
+spec fn has_every_shell(rows: [Row], effects: [Effect?]) -> Bool {
+  (every row in rows { effects.get(row.cue.effect) is some(some(_)) })
+    and every effect in 0..effects.size {
+      if effects[effect]?.stock is some(stock) {
+        rows.count(row => row.cue.effect == effect) <= stock
+      }
+    }
+}
+
+spec fn fits_the_clock(rows: [Row]) -> Bool {
+  every row in rows { 0 <= row.ignite < 1 << 63 }
+}
+
+spec fn can_fire(rows: [Row], effects: [Effect?], rig: Rig) -> Bool {
+  has_every_pin(rows, rig)
+    and keeps_every_gap(rows, rig)
+    and has_every_shell(rows, effects)
+    and fits_the_clock(rows)
+}
+
 // What the rig says of each of a show's texts. A cue's effect is an index into these.
 fn declared_effects(texts: [Text], rig: Rig) -> List<Effect?> {
   texts.map(name => rig.effects.get(name))
 }
 
-fn lift_of(cue: Firing, effects: [Effect?]) -> Amount { effects[cue.effect]?.lift else 0 }
+// When a cue ignites, counted from the start of the show. Unlike a row's time, this always fits.
+fn show_ignition(cue: Firing, effects: [Effect?]) -> Int {
+  cue.time - (effects[cue.effect]?.lift else 0)
+}
 
 // The rows that a schedule needs, whether or not the rig can fire them.
 fn draft(schedule: [Firing], effects: [Effect?], preroll: Amount) -> List<Row> {
+  claim is_permutation(result.map(row => row.cue), schedule)
+  claim every row in result { row.ignite == preroll + show_ignition(row.cue, effects) }
+
+  claim is_in_order(result) and takes_pins_in_turn(result) and shares_no_pin(result)
+
   // The sort is stable, so ties stay in the schedule's order.
   var cues = copy schedule
-  cues.sort_by_int(cue => cue.time - lift_of(cue, effects))
+  cues.sort_by_int(cue => show_ignition(cue, effects))
 
   var rows = List<Row>(), pins_taken = Map<Int, Int>()
-  for cue in cues {
+  for index, cue in cues {
+    invariant rows.map(row => row.cue) == cues[..index]
+    invariant every row in rows { row.ignite == preroll + show_ignition(row.cue, effects) }
+
+    invariant every channel: Int {
+      (pins_taken.get(channel) else 0) == rows.count(row => row.cue.channel == channel)
+    }
+
+    invariant every row in rows { row.pin <= (pins_taken.get(row.cue.channel) else 0) }
+    invariant is_in_order(rows) and takes_pins_in_turn(rows) and shares_no_pin(rows)
+
+    ignite = i128(preroll) + show_ignition(cue, effects)
+    prove every i in 0..index { rows[i].cue == cues[i] }
+    prove every i in 0..index {
+      show_ignition(cues[i], effects) <= show_ignition(cue, effects)
+    }
+
+    prove every i in 0..index { rows[i].ignite <= ignite }
+
     pin = (pins_taken.get(cue.channel) else 0) + 1
     pins_taken[cue.channel] = pin
-    rows.push(Row { ignite: i128(preroll) + cue.time - lift_of(cue, effects), pin, cue })
+    rows.push(Row { ignite, pin, cue })
   }
 
   rows
@@ -46,10 +129,29 @@ fn draft(schedule: [Firing], effects: [Effect?], preroll: Amount) -> List<Row> {
 fn Refusal.note(edit self, problem: Problem, row: Row) { _ = @problems.get_or_insert(problem, row) }
 
 fn find_problems(rows: [Row], effects: [Effect?], rig: Rig) -> Refusal {
+  proved require is_in_order(rows)
+  claim result.problems.is_empty() == can_fire(rows, effects, rig)
+
   var found = Refusal { problems: Map() }
   var latest_row = Map<Int, Size>()  // by channel
   var used = List.filled(effects.size, 0)
   for index, row in rows {
+    invariant used.size == effects.size
+    invariant every effect in 0..effects.size {
+      used[effect] == rows[..index].count(each => each.cue.effect == effect)
+    }
+
+    invariant every channel, latest in latest_row {
+      latest < index and rows[latest].cue.channel == channel
+    }
+
+    invariant every i in 0..index {
+      rig.channel(rows[i].cue.channel) is none
+        or (latest_row.get(rows[i].cue.channel) is some(latest) and i <= latest)
+    }
+
+    invariant found.problems.is_empty() == can_fire(rows[..index], effects, rig)
+
     (channel, effect) = (row.cue.channel, row.cue.effect)
     if rig.channel(channel) is some(range) {
       if row.pin > range.pins { found.note(:out_of_pins(channel, range.pins), row) }
@@ -78,6 +180,33 @@ fn find_problems(rows: [Row], effects: [Effect?], rig: Rig) -> Refusal {
 
 // Fails with a Refusal if the rig can't fire the schedule. `texts` are the show's.
 pub fn plan(schedule: [Firing], texts: [Text], rig: Rig) -> List<Row> {
+  // Every cue is there just once, and is seen on time.
+  claim if succeeds { is_permutation(result.map(row => row.cue), schedule) }
+  claim if succeeds {
+    every row in result {
+      rig.effects.get(texts[row.cue.effect]) is some(effect)
+        and row.ignite + effect.lift == rig.preroll + row.cue.time
+    }
+  }
+
+  claim if succeeds {
+    is_in_order(result) and takes_pins_in_turn(result) and shares_no_pin(result)
+  }
+
+  claim if succeeds {
+    can_fire(result, texts.map(name => rig.effects.get(name)), rig)
+  }
+
+  // Nothing is refused that the rig could fire.
+  claim if fails {
+    any draft(cues, effects, preroll) returned rows {
+      cues == schedule
+        and effects == texts.map(name => rig.effects.get(name))
+        and preroll == rig.preroll
+        and not can_fire(rows, effects, rig)
+    }
+  }
+
   effects = declared_effects(texts, rig)
   rows = draft(schedule, effects, rig.preroll)
   refusal = find_problems(rows, effects, rig)
@@ -87,6 +216,11 @@ pub fn plan(schedule: [Firing], texts: [Text], rig: Rig) -> List<Row> {
 
 // Counts the cues of each of a show's texts.
 pub fn uses_by_effect(schedule: [Firing], text_count: Size) -> List<Int> {
+  claim result.size == text_count
+  claim every effect in 0..text_count {
+    result[effect] == schedule.count(cue => cue.effect == effect)
+  }
+
   var uses = List.filled(text_count, 0)
   for cue in schedule { uses[cue.effect] += 1 }
   uses
