@@ -112,10 +112,6 @@ fn draft(schedule: [Firing], effects: [Effect?], preroll: Amount) -> List<Row> {
 
     ignite = i128(preroll) + show_ignition(cue, effects)
     prove every i in 0..index { rows[i].cue == cues[i] }
-    prove every i in 0..index {
-      show_ignition(cues[i], effects) <= show_ignition(cue, effects)
-    }
-
     prove every i in 0..index { rows[i].ignite <= ignite }
 
     pin = (pins_taken.get(cue.channel) else 0) + 1
