@@ -1,7 +1,9 @@
 # Notes
 
 ## Open questions
-None.
+- Does a joined text take the box's memory? The ticket doesn't say. It's taken to, since it's a value
+  that the run makes and holds (rules 3 and 4). So a show that joins its names has a higher peak than
+  one that writes them out, and may not fit in a box where that one does.
 
 ## Rules that must always hold
 1. No value is read after its arena has gone.
@@ -18,10 +20,13 @@ None.
    scheduled time.
 9. A script never uses a pin twice, breaks a gap, or needs more pins, stock or memory than there is.
 10. A million cues get their script, or their refusal, in seconds.
+11. A show that joins its effects' names fires the same cues, in the same order, as one that writes
+    those names out in full.
 
 ## Other rules
 - The schedule takes none of the box's memory. `fire` hands a cue to the firing circuit, so a cue
-  counts only until its arena is popped. The compiled code, its texts and the rig take none either.
+  and its name count only until their arenas are popped. The compiled code, the texts that are written
+  out in it and the rig take none either.
 - A show is stopped, as a mistake, when it fires more than 50 million cues.
 - There's no limit on steps. A loop that never ends, and neither fires nor keeps anything, runs until
   it's interrupted, with no message, and the shows after it aren't rehearsed.
@@ -29,8 +34,13 @@ None.
   hundred bytes, but from one closure at 24 MB.
 - A ring of thousands of functions that pass many closures or cues around, such as 4,000 that pass ten
   closures or twenty cues, may take over a second to compile.
-- Every list, tuple, cue and closure has a region. A number, a time, a Bool or a text has none: it's
-  one word of the value or the frame that holds it. Frames count toward the peak.
+- Every list, tuple, cue, closure and joined text has a region. A number, a time, a Bool or a text
+  that's written out has none: it's one word of the value or the frame that holds it. Frames count
+  toward the peak.
+- Every `+` on texts makes a new text as the show runs, even if both sides are written out or one is
+  empty. Joining, comparing and firing such a text take time in proportion to its length.
+- Texts are equal if they have the same characters, however they were made, and a rig counts them as
+  one effect. Nothing is normalized, so an `e` joined to an accent isn't `é`.
 - The box has 1 GiB unless `--memory` says otherwise, so that an endless recursion gets a message. The
   most is 4 GiB, which is what an address has room for. K, M and G are powers of 1,024, and so are
   KB, MB and GB.
@@ -47,7 +57,8 @@ None.
 - Division rounds toward zero, and times are whole milliseconds. A time divided by a time is an Int.
 - `==` and `!=` work on Int, Time, Bool and Text, and `<` on Int and Time.
 - A local closure has just one type. If nothing has yet given a type to a parameter that's used with
-  an operator, it's an Int, unless it's added to or compared with something else.
+  an operator, it's an Int, unless it's added to or compared with something else. So
+  `fn(a, b) { a + " " + b }` takes Texts, but `fn(a, b) { a + b + " " }` is a mistake.
 - Lines end with LF or CR LF. Any other line break, such as a lone CR, is a mistake, even in a comment.
 - A line that starts with `(` or `-` begins a new statement. Any other operator continues the last.
 - A text has no escapes, and can't hold a quote, a line break or a control character.
