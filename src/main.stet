@@ -184,8 +184,10 @@ fn rehearse(file: SourceFile, program: Code, show: Size, options: Rehearse) -> u
     }
   }
 
-  claim before report.write_schedule(_, listed, _) {
-    any machine.rehearse returned run { run.outcome is :finished(schedule) and listed == schedule }
+  claim before report.write_schedule(listed, names, _) {
+    any machine.rehearse returned run {
+      run.outcome is :finished(schedule) and listed == schedule and names == run.effects
+    }
   }
 
   claim before report.breakdown(_, meter, _) {
@@ -198,7 +200,7 @@ fn rehearse(file: SourceFile, program: Code, show: Size, options: Rehearse) -> u
   match run.outcome {
     :finished(schedule) => {
       io.with_stdout(add => {
-        if not options.summary { report.write_schedule(program, schedule, add) }
+        if not options.summary { report.write_schedule(schedule, run.effects, add) }
         add(report.breakdown(program, run.meter, file.lines))
         add("\n{report.totals(name, schedule, run.meter.peak)}\n")
       })
@@ -254,11 +256,12 @@ fn script_chosen(file: SourceFile, program: Code, options: Script) -> u8 {
 
 fn script_show(file: SourceFile, program: Code, show: Size, site: Rig, options: Script) -> u8 {
   // What's scripted is the schedule of a run that fit in the box: --memory's, or else the rig's.
-  claim before print_script(_, _, scripted, passed, _) {
+  claim before print_script(_, _, scripted, names, passed, _) {
     identical(passed, site) and any machine.rehearse(_, asked, _, _) returned run {
       asked == show
         and run.outcome is :finished(schedule)
         and scripted == schedule
+        and names == run.effects
         and 8 * run.meter.peak <= (options.memory?.bytes else site.memory?.bytes else (1 << 30))
     }
   }
@@ -268,7 +271,7 @@ fn script_show(file: SourceFile, program: Code, show: Size, site: Rig, options: 
   box_bytes = (options.memory else site.memory else usual_size).bytes
   run = machine.rehearse(program, show, box_bytes / word_bytes)
   match run.outcome {
-    :finished(schedule) => print_script(file, program, schedule, site, options.pull)
+    :finished(schedule) => print_script(file, program, schedule, run.effects, site, options.pull)
     :out_of_memory(at) => {
       file.complain(ran_out(at, program.routines[show].name, box_bytes))
       exit_too_big
@@ -284,23 +287,24 @@ fn print_script(
   file: SourceFile,
   program: Code,
   schedule: [Firing],
+  effects: [Text],
   site: Rig,
   is_pull: Bool,
 ) -> u8 {
   // Nothing is written but a plan that the rig can fire.
   claim before script.plan(planned, texts, passed) {
-    planned == schedule and texts == program.texts and identical(passed, site)
+    planned == schedule and texts == effects and identical(passed, site)
   }
 
   claim before io.with_stdout(_) { script.plan returned _ }
-  claim before sheets.write_script(written, _, _) {
-    any script.plan returned rows { written == rows }
+  claim before sheets.write_script(written, names, _) {
+    names == effects and any script.plan returned rows { written == rows }
   }
 
   claim if succeeds { (result == 0) == (script.plan returned _) }
 
-  rows = script.plan(schedule, program.texts, site) catch refusal {
-    refusals.explain(refusal, schedule, program, mistake => {
+  rows = script.plan(schedule, effects, site) catch refusal {
+    refusals.explain(refusal, schedule, effects, program, mistake => {
       io.print_error(source.describe_briefly(mistake, file.name, file.text, file.lines))
     })
 
@@ -308,9 +312,9 @@ fn print_script(
   }
 
   io.with_stdout(add => if is_pull {
-    sheets.write_pull_list(schedule, program.texts, site, add)
+    sheets.write_pull_list(schedule, effects, site, add)
   } else {
-    sheets.write_script(rows, program.texts, add)
+    sheets.write_script(rows, effects, add)
   })
 
   0

@@ -6,8 +6,14 @@ import ./script { Refusal }
 import ./source { Mistake }
 
 // Passes `complain` a mistake for each problem, at the `fire` of the first cue that has it.
-pub fn explain(refusal: Refusal, schedule: [Firing], program: Code, complain: fn(Mistake)) {
-  shells_needed = script.uses_by_effect(schedule, program.texts.size)
+pub fn explain(
+  refusal: Refusal,
+  schedule: [Firing],
+  effects: [Text],
+  program: Code,
+  complain: fn(Mistake),
+) {
+  shells_needed = script.uses_by_effect(schedule, effects.size)
   var pins_needed = Map<Int, Int>()
   for cue in schedule { pins_needed.increment(cue.channel) }
 
@@ -32,7 +38,7 @@ pub fn explain(refusal: Refusal, schedule: [Firing], program: Code, complain: fn
     cue = row.cue
     complain(Mistake {
       at: program.places[cue.fired_by],
-      message: "\"{program.texts[cue.effect]}\" on channel {cue.channel} at {report.clock(cue.time)} {reason}",
+      message: "\"{effects[cue.effect]}\" on channel {cue.channel} at {report.clock(cue.time)} {reason}",
     })
   }
 }

@@ -6,10 +6,11 @@ import ./source { Lines }
 // Gives the line and the message of each problem that a rig has with a file's first show.
 fn messages(text: Str, site: Str) -> List<Text> {
   (program, parsed) = (compiler.compile(text), rig.parse(site))
-  :finished(schedule) = machine.rehearse(program, 0, 1000).outcome else panic("it didn't finish")
+  run = machine.rehearse(program, 0, 1000)
+  :finished(schedule) = run.outcome else panic("it didn't finish")
   var found = List<Text>()
-  _ = script.plan(schedule, program.texts, parsed) catch refusal {
-    explain(refusal, schedule, program, mistake => {
+  _ = script.plan(schedule, run.effects, parsed) catch refusal {
+    explain(refusal, schedule, run.effects, program, mistake => {
       found.push("{Lines.new(text).position(mistake.at).line}: {mistake.message}")
     })
 

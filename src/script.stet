@@ -77,7 +77,7 @@ spec fn can_fire(rows: [Row], effects: [Effect?], rig: Rig) -> Bool {
     and fits_the_clock(rows)
 }
 
-// What the rig says of each of a show's texts. A cue's effect is an index into these.
+// What the rig says of each of a schedule's effects. A cue's effect is an index into these.
 fn declared_effects(texts: [Text], rig: Rig) -> List<Effect?> {
   texts.map(name => rig.effects.get(name))
 }
@@ -174,7 +174,7 @@ fn find_problems(rows: [Row], effects: [Effect?], rig: Rig) -> Refusal {
   found
 }
 
-// Fails with a Refusal if the rig can't fire the schedule. `texts` are the show's.
+// Fails with a Refusal if the rig can't fire the schedule. `texts` are its effects' names.
 pub fn plan(schedule: [Firing], texts: [Text], rig: Rig) -> List<Row> {
   // Every cue is there just once, and is seen on time.
   claim if succeeds { is_permutation(result.map(row => row.cue), schedule) }
@@ -210,7 +210,7 @@ pub fn plan(schedule: [Firing], texts: [Text], rig: Rig) -> List<Row> {
   rows
 }
 
-// Counts the cues of each of a show's texts.
+// Counts the cues of each of a schedule's effects.
 pub fn uses_by_effect(schedule: [Firing], text_count: Size) -> List<Int> {
   claim result.size == text_count
   claim every effect in 0..text_count {

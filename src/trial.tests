@@ -31,8 +31,10 @@ pub fn checked_run(text: Str, max_steps: Size? = none) -> Text {
   run = rehearse(program, show, memory.max_words)
   :finished(schedule) = run.outcome else panic("the box stopped: {run.outcome}")
   expect expected == schedule.map(cue => {
-    (cue.time, cue.channel, program.texts[cue.effect], program.places[cue.fired_by])
+    (cue.time, cue.channel, run.effects[cue.effect], program.places[cue.fired_by])
   })
+
+  expect run.effects.sorted() == Set.of(expected.map(cue => copy cue.2)).keys().sorted()
 
   // Everything was given back, and the peak is the very smallest box that the show fits in.
   expect run.meter.total == 0

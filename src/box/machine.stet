@@ -5,14 +5,15 @@ import ./code { Callee, Code, Label, Register }
 import ./memory { Memory }
 import ./meter { Meter, Words }
 
-// `effect` is an index into the code's texts, and `time` is in milliseconds. A schedule can have
-// millions of these, so the effect and the instruction that fired it share a word.
+// `effect` is an index into the rehearsal's effects, and `time` is in milliseconds. A schedule can
+// have millions of these, so the effect and the instruction that fired it share a word.
 pub data Firing { time: Int, channel: Int, effect: u32, fired_by: Label }
 
 pub type Outcome = finished(schedule: List<Firing>) | out_of_memory(at: Size) | faulted(Mistake)
 
 // The meter has an account for each of the code's regions, and then for each routine's frames.
-pub data Rehearsal { outcome: Outcome, meter: Meter }
+// `effects` has the name of each effect in the schedule, just once.
+pub data Rehearsal { outcome: Outcome, meter: Meter, effects: List<Text> = [] }
 
 table Fault        | message: Str {
   overflow         | "this number doesn't fit in 64 bits"
@@ -33,7 +34,9 @@ type Machine {
   max_cues: Size,
   next: Int = 0,  // the next instruction
   fired: List<Firing> = [],
-  gathered: List<Int> = [],  // the words that an instruction is about to store
+  effects: Set<Text> = Set(),  // the names that have been fired
+  known_effects: List<u32?>,   // for each of the code's texts, its place in `effects`
+  gathered: List<Int> = [],    // the words that an instruction is about to store
 }
 
 // Where a show's own frame returns to.
@@ -69,6 +72,7 @@ pub fn rehearse(
   var machine = Machine {
     memory: Memory.new(program.regions.size, program.routines.size, limit),
     max_cues,
+    known_effects: List.filled(program.texts.size, none),
   }
 
   machine.run(program, show) catch e {
@@ -92,7 +96,11 @@ pub fn rehearse(
 
   // The sort is stable, so cues with the same time stay in the order that they were fired.
   machine.fired.sort_by_int(firing => firing.time)
-  Rehearsal { outcome: :finished(machine.fired), meter: machine.memory.meter }
+  Rehearsal {
+    outcome: :finished(machine.fired),
+    meter: machine.memory.meter,
+    effects: machine.effects.into_list(),
+  }
 }
 
 inline fn Machine.get(self, register: Register) -> Int { @memory.get(register) }
@@ -137,7 +145,7 @@ fn Machine.run(edit self, program: Code, show: Size) {
         @set(target, @memory.allocate(@get(handle), @gathered))
       }
       :load(target, address, index) => @set(target, @memory.read(@get(address) + index))
-      :fire(cue) => @fire(@get(cue))
+      :fire(cue) => @fire(program, @get(cue))
       :jump(label) => @next = label
       :jump_if_zero(value, label) => if @get(value) == 0 { @next = label }
       :jump_unless_zero(value, label) => if @get(value) != 0 { @next = label }
@@ -190,12 +198,26 @@ inline fn Machine.enter(edit self, program: Code, routine: Size, return_to: Int)
   @next = program.routines[routine].entry
 }
 
-fn Machine.fire(edit self, cue: Int) {
-  (effect, channel, time) = (@memory.read(cue), @memory.read(cue + 1), @memory.read(cue + 2))
+fn Machine.fire(edit self, program: Code, cue: Int) {
+  (name, channel, time) = (@memory.read(cue), @memory.read(cue + 1), @memory.read(cue + 2))
   if time < 0 { fail Fault.negative_time }
   if channel < 0 { fail Fault.negative_channel }
   if @fired.size >= @max_cues { fail TooManyCues {} }
-  @fired.push(Firing { time, channel, effect: u32(effect), fired_by: u32(@next - 1) })
+  effect = @effect_named(program, name)
+  @fired.push(Firing { time, channel, effect, fired_by: u32(@next - 1) })
+}
+
+inline fn Machine.effect_named(edit self, program: Code, text: Int) -> u32 {
+  if @known_effects[text] is some(effect) { return effect }
+  effect = @list_effect(program.texts[text])
+  @known_effects[text] = effect
+  effect
+}
+
+fn Machine.list_effect(edit self, name: Str) -> u32 {
+  if @effects.position(name) is some(effect) { return u32(effect) }
+  @effects.add(name)
+  u32(@effects.size - 1)
 }
 
 inline fn calculate(operator: Operator, a: Int, b: Int) -> Int {
