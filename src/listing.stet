@@ -38,6 +38,8 @@ fn instruction_text(program: Code, instruction: Instruction, lines: Lines) -> Te
     :constant(target, word) => "x{target} = {word}"
     :move(target, from) => "x{target} = x{from}"
     :arithmetic(target, operator, a, b) => "x{target} = x{a} {operator.spelling} x{b}"
+    :compare_texts(target, wants_equal, a, b) =>
+      "x{target} = x{a} {if wants_equal { "==" } else { "!=" }} x{b}"
     :increment(counter) => "x{counter} += 1"
     :push_arena(target, region) => {
       "x{target} = push {report.region_text(region, program.regions[region], lines)}"
@@ -48,6 +50,7 @@ fn instruction_text(program: Code, instruction: Instruction, lines: Lines) -> Te
       lambda = report.routine_text(program.routines[routine], lines)
       "x{target} = store {lambda} with ({listed(captured)}) in x{handle}"
     }
+    :join(target, handle, a, b) => "x{target} = store x{a} joined to x{b} in x{handle}"
     :load(target, address, index) => "x{target} = x{address}[{index}]"
     :fire(cue) => "fire x{cue}"
     :jump(label) => "go to {label}"

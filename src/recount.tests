@@ -20,6 +20,8 @@ type Recount {
   open: List<Size> = [],
   // each arena and offset. An address is an index into this.
   values: List<(Size, Size)> = [(0, 0)],
+  // by their addresses' negatives, which is what a joined text is here
+  joined: Map<Int, Text> = Map(),
   at_peak: Map<Holder, Int> = Map(),
   at_most: Map<Holder, Int> = Map(),
 }
@@ -103,6 +105,12 @@ fn Recount.load(self, address: Int, index: Int) -> Int {
   @arenas[handle].words[offset + index]
 }
 
+fn Recount.text(self, word: Int) -> Text {
+  if word >= 0 { return @program.texts[word] }
+  _ = @load(-word, 0)
+  @joined[word]
+}
+
 fn Recount.enter(edit self, routine: Size, arguments: [Int]) {
   compiled = @program.routines[routine]
   var words = List.filled(compiled.frame_words, 0)
@@ -136,6 +144,8 @@ fn Recount.step(edit self) {
     :constant(target, word) => @set(target, word)
     :move(target, from) => @set(target, @get(from))
     :arithmetic(target, operator, a, b) => @set(target, answer(operator, @get(a), @get(b)))
+    :compare_texts(target, wants_equal, a, b) =>
+      @set(target, Int((@text(@get(a)) == @text(@get(b))) == wants_equal))
     :increment(counter) => @set(counter, @get(counter) + 1)
     :push_arena(target, region) => {
       @set(target, @arenas.size)
@@ -152,18 +162,25 @@ fn Recount.step(edit self) {
       expect match @content_of(handle) {
         :lists => words.size == 2
         :cues => words.size == 3
-        :closures => false
+        :closures | :texts => false
         else => true
       }
 
       @set(target, @store(@get(handle), @all(words)))
     }
     :closure(target, handle, routine, captured) => {
-      expect @content_of(handle) is not :lists | :tuples | :cues
+      expect @content_of(handle) is not :lists | :tuples | :cues | :texts
       @set(target, @store(@get(handle), [Int(routine)] + @all(captured)))
     }
+    :join(target, handle, a, b) => {
+      expect @content_of(handle) is :texts | :mixed
+      text = @text(@get(a)) + @text(@get(b))
+      word = -@store(@get(handle), List.filled(1 + (text.size + 7) / 8, 0))
+      @joined[word] = text
+      @set(target, word)
+    }
     :load(target, address, index) => @set(target, @load(@get(address), index))
-    :fire(cue) => _ = @load(@get(cue), 2)
+    :fire(cue) => _ = (@text(@load(@get(cue), 0)), @load(@get(cue), 2))
     :jump(to) => @frame().next = to
     :jump_if_zero(value, to) => if @get(value) == 0 { @frame().next = to }
     :jump_unless_zero(value, to) => if @get(value) != 0 { @frame().next = to }

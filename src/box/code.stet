@@ -16,11 +16,13 @@ pub type Instruction =
   | constant(Register, Int)
   | move(Register, Register)
   | arithmetic(Register, Operator, Register, Register)
+  | compare_texts(Register, wants_equal: Bool, Register, Register)
   | increment(Register)
   | push_arena(handle: Register, region: u32)
   | pop_arenas(count: u32)
   | build(Register, handle: Register, words: List<Register>)
   | closure(Register, handle: Register, routine: u32, captured: List<Register>)
+  | join(Register, handle: Register, Register, Register)
   | load(Register, address: Register, index: u32)
   | fire(Register)
   | jump(Label)

@@ -4,6 +4,7 @@ import ../syntax { Operator }
 import ./code { Callee, Code, Label, Register }
 import ./memory { Memory }
 import ./meter { Meter, Words }
+import ./texts { Texts }
 
 // `effect` is an index into the rehearsal's effects, and `time` is in milliseconds. A schedule can
 // have millions of these, so the effect and the instruction that fired it share a word.
@@ -132,6 +133,10 @@ fn Machine.run(edit self, program: Code, show: Size) {
       :constant(target, word) => @set(target, word)
       :move(target, from) => @set(target, @get(from))
       :arithmetic(target, operator, a, b) => @set(target, calculate(operator, @get(a), @get(b)))
+      :compare_texts(target, wants_equal, a, b) => {
+        are_equal = Texts { written: program.texts, memory: @memory }.are_equal(@get(a), @get(b))
+        @set(target, Int(are_equal == wants_equal))
+      }
       :increment(counter) => @set(counter, @get(counter) + 1)
       :push_arena(target, region) => @set(target, @memory.push_arena(region))
       :pop_arenas(count) => for _ in 0..count { @memory.pop_arena() }
@@ -142,6 +147,10 @@ fn Machine.run(edit self, program: Code, show: Size) {
       :closure(target, handle, routine, captured) => {
         @gather(captured)
         @gathered.insert(0, routine)
+        @set(target, @memory.allocate(@get(handle), @gathered))
+      }
+      :join(target, handle, a, b) => {
+        Texts { written: program.texts, memory: @memory }.join(@get(a), @get(b), edit @gathered)
         @set(target, @memory.allocate(@get(handle), @gathered))
       }
       :load(target, address, index) => @set(target, @memory.read(@get(address) + index))
@@ -207,7 +216,13 @@ fn Machine.fire(edit self, program: Code, cue: Int) {
   @fired.push(Firing { time, channel, effect, fired_by: u32(@next - 1) })
 }
 
+// The schedule outlasts every arena, so it keeps its own copy of each name.
 inline fn Machine.effect_named(edit self, program: Code, text: Int) -> u32 {
+  if text >= program.texts.size {
+    name = Texts { written: program.texts, memory: @memory }.spelled(text)
+    return @list_effect(name)
+  }
+
   if @known_effects[text] is some(effect) { return effect }
   effect = @list_effect(program.texts[text])
   @known_effects[text] = effect

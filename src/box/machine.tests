@@ -207,3 +207,33 @@ test "the sample finale fires the same cues either way, and streaming holds far 
   expect plain.schedule_of(finale).sorted() == plain.schedule_of(planned).sorted()
   expect peak_words(finale) * 5 < peak_words(planned)
 }
+
+test "a joined name outlasts its arena, and is the same effect as one that's written out" {
+  instructions: List<code.Instruction> = [
+    :push_arena(2, 0),
+    :constant(3, 0),
+    :constant(4, 1),
+    :join(3, 2, 3, 3),
+    :compare_texts(5, true, 3, 4),
+    :build(6, 2, [3, 5, 5]),
+    :fire(6),
+    :compare_texts(5, false, 3, 4),
+    :build(6, 2, [4, 5, 5]),
+    :fire(6),
+    :pop_arenas(1),
+    :leave(2),
+  ]
+  program = Code {
+    instructions,
+    routines: [code.Routine { kind: :show, name: "s", at: 0, frame_words: 7 }],
+    regions: [code.Region { content: :mixed, owner: "s", at: 0, callee: none }],
+    texts: ["pom ", "pom pom "],
+  }
+
+  run = rehearse(program, 0, 100)
+  expect run.effects == ["pom pom "] and run.meter.peak == 7 + 2 + 2 + 3 + 3
+  expect run.outcome == :finished([
+    Firing { time: 0, channel: 0, effect: 0, fired_by: 9 },
+    Firing { time: 1, channel: 1, effect: 0, fired_by: 6 },
+  ])
+}

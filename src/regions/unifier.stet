@@ -12,6 +12,7 @@ pub table Content | description: Str {
   lists           | "lists"
   tuples          | "tuples"
   cues            | "cues"
+  texts           | "texts"
   closures        | "closures"
   mixed           | "closures and captured values"
 }
