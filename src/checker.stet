@@ -5,6 +5,9 @@ import ./source { Mistake }
 import ./syntax { Expr, Function, Literal, Operator, Parameter, Pattern, Program, Statement, Type }
 import ./types { Shape, TypeId, Types }
 
+// The places of the operators whose operands are texts.
+pub type TextOperators = Set<Size>
+
 type Checker {
   functions: [Function],
   by_name: Map<Text, Size>,
@@ -12,13 +15,14 @@ type Checker {
   locals: Scope<TypeId> = Scope.new(),
   type_variables: Map<Text, TypeId> = Map(),  // those in the current function's signature
   latest: Size = 0,                           // the place of the expression that was last entered
+  text_operators: TextOperators = Set(),
 }
 
 // What a type variable's name stands for: a type that the function mustn't look into, a type that
 // this call is free to choose, or one of the current function's variables.
 type Reading = in_signature | in_call | in_body
 
-pub fn check(program: Program) {
+pub fn check(program: Program) -> TextOperators {
   var checker = Checker { functions: program.functions, by_name: Map() }
   for index, function in program.functions {
     if checker.by_name.has(function.name) {
@@ -33,6 +37,8 @@ pub fn check(program: Program) {
       fail Mistake { at: checker.latest, message: "this is nested too deeply" }
     }
   }
+
+  checker.text_operators
 }
 
 fn Checker.check_function(edit self, function: Function) {
@@ -296,6 +302,7 @@ table result_of(operator: Operator, left: Shape, right: Shape) -> Shape? {
   :less or :at_most or :greater or :at_least | :time | :time => :bool
   _                               | :int             | :int  => :int
   :add or :subtract or :remainder | :time            | :time => :time
+  :add                            | :text            | :text => :text
   :multiply                       | :int             | :time => :time
   :multiply or :divide            | :time            | :int  => :time
   :divide                         | :time            | :time => :int
@@ -312,6 +319,7 @@ fn Checker.binary(edit self, at: Size, operator: Operator, left: Expr, right: Ex
     @agree(at, operand, if is_free { @types.make(:int) } else { other })
   }
 
+  if @types.shape(a) is :text { @text_operators.add(at) }
   @types.make(result_of(operator, @types.shape(a), @types.shape(b)) else {
     operands = "{@types.text(a)} and {@types.text(b)}"
     fail Mistake { at, message: "`{operator.spelling}` doesn't work on {operands}" }

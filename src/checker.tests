@@ -2,7 +2,7 @@ import ./parser
 
 // Returns the first mistake's message, after the word that it points at.
 fn verdict(text: Str) -> Text {
-  check(parser.parse(text)) catch e { return "{text[e.at..].cut(' ').0} {e.message}" }
+  _ = check(parser.parse(text)) catch e { return "{text[e.at..].cut(' ').0} {e.message}" }
   "ok"
 }
 
@@ -75,6 +75,9 @@ fn accepted_in(body: Str) -> Text {
 test accepted_in {
   `let x = not ?`                             => "bool"
   `let x = -?`                                => "int time"
+  `let x = "a" + ?`                           => "text"
+  `let x = ? + "a"`                           => "text"
+  `let x = [?, "a" + "b"]`                    => "text"
   `let x = ? and true`                        => "bool"
   `let x = true and ?`                        => "bool"
   `let x = ? or true`                         => "bool"
@@ -117,6 +120,13 @@ test "an operand of no known type is an Int, unless it's added to or compared wi
   expect accepted_in(each(`let x = fn(a) { -a }(?)`, `let x = fn(a) { a + a }(?)`)) == "int"
   expect accepted_in("let x = fn(a) \{ {each("a * 1s", "1s * a", "1s / a")} }(?)") == "int"
   expect accepted_in("let x = fn(a) \{ {each("a + 1s", "1s - a", "a < 1s")} }(?)") == "time"
+}
+
+test "a parameter that's added to a text is a Text, and two that are added together are Ints" {
+  expect accepted_in("let x = fn(a) \{ {each(`a + "s"`, `"s" + a`, `a + " " + a`)} }(?)") == "text"
+  expect accepted_in("let x = fn(a, b) \{ a + b }(?, ?)") == "int"
+  expect in_show(`let f = fn(a, b) { a + b + "s" }`) == "+ `+` doesn't work on Int and Text"
+  expect in_show(`let x = map(["a"], fn(a) { a + a })`) == "ok"
 }
 
 test "calls and names are checked" {

@@ -9,7 +9,7 @@ import ./regions/inference
 // Fails with the first mistake in the text.
 pub fn compile(text: Str) -> Code {
   written = parser.parse(text)
-  checker.check(written)
-  program = lower.lower(written)
+  text_operators = checker.check(written)
+  program = lower.lower(written, text_operators)
   emitter.emit(program, inference.infer(program))
 }

@@ -252,9 +252,11 @@ fn Emitter.step(edit self, id: StepId, step: Step) {
   target = @frame.define(id)
   match step.op {
     :parameter | :test(_, _) => panic("its block handles this step")
-    :constant(word) => @add(:constant(target, word))
+    :constant(word) | :text(word) => @add(:constant(target, word))
     :empty_list => @add(:constant(target, 0))
     :arithmetic(operator) => @add(:arithmetic(target, operator, inputs[0], inputs[1]))
+    :compare_texts(wants_equal) => @add(:compare_texts(target, wants_equal, inputs[0], inputs[1]))
+    :join => @add(:join(target, handles[0], inputs[0], inputs[1]))
     :build(_) => @add(:build(target, handles[0], inputs))
     :load(_, index) => @add(:load(target, inputs[0], u32(index)))
     :fire => @add(:fire(inputs[0]))

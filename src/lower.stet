@@ -1,10 +1,12 @@
 // Turns a checked program's expressions and patterns into steps.
+import ./checker { TextOperators }
 import ./scope { Scope }
 import ./steps { Block, Miss, Op, Step, StepId }
 import ./syntax { Expr, Literal, Pattern, Statement }
 
 type Lowering {
   functions: [syntax.Function],
+  text_operators: read TextOperators,
   by_name: Map<Text, Size> = Map(),
   texts: Map<Text, Size> = Map(),
   locals: Scope<StepId> = Scope.new(),
@@ -12,8 +14,8 @@ type Lowering {
   open: List<StepId> = [],  // the steps of the blocks that are being built, outermost first
 }
 
-pub fn lower(program: syntax.Program) -> steps.Program {
-  var lowering = Lowering { functions: program.functions }
+pub fn lower(program: syntax.Program, text_operators: TextOperators) -> steps.Program {
+  var lowering = Lowering { functions: program.functions, text_operators }
   for index, function in program.functions { lowering.by_name[function.name] = index }
   functions = program.functions.map(function => {
     body = lowering.function_body(function.parameters, function.body)
@@ -76,16 +78,24 @@ fn Lowering.function_body(edit self, parameters: [syntax.Parameter], body: Expr)
 }
 
 fn Lowering.literal(edit self, at: Size, literal: Literal) -> StepId {
-  word = match literal {
-    :number(number) | :time(number) => number
-    :truth(truth) => Int(truth)
+  op: Op = match literal {
+    :number(number) | :time(number) => :constant(number)
+    :truth(truth) => :constant(Int(truth))
     :text(text) => {
       next = @texts.size
-      @texts.get_or_insert(text, next)
+      :text(@texts.get_or_insert(text, next))
     }
   }
 
-  @emit(at, :constant(word))
+  @emit(at, op)
+}
+
+table operation(operator: syntax.Operator, is_on_texts: Bool) -> Op {
+  _        | false => :arithmetic(operator)
+  :add     | true  => :join
+  :equal   | true  => :compare_texts(true)
+  :unequal | true  => :compare_texts(false)
+  _        | true  => panic("no other operator works on texts")
 }
 
 fn Lowering.values(edit self, exprs: [Expr]) -> List<StepId> { exprs.map(expr => @value(expr)) }
@@ -110,7 +120,7 @@ fn Lowering.value(edit self, expr: Expr) -> StepId {
     :negate(operand) => @with_zero(at, :subtract, operand)
     :invert(operand) => @with_zero(at, :equal, operand)
     :binary(operator, left, right) =>
-      @emit(at, :arithmetic(operator), [@value(left), @value(right)])
+      @emit(at, operation(operator, @text_operators.has(at)), [@value(left), @value(right)])
     :both(left, right) => @short_circuit(at, left, right, settled_by: false)
     :either(left, right) => @short_circuit(at, left, right, settled_by: true)
     :call(callee, arguments) => {
@@ -221,7 +231,7 @@ fn Lowering.take_apart(edit self, pattern: Pattern, value: StepId, miss: Miss, a
     :anything => {}
     :name(name) => @locals.bind(name, value)
     :literal(literal) => {
-      is_equal = @emit(at, :arithmetic(:equal), [value, @literal(at, literal)])
+      is_equal = @emit(at, operation(:equal, literal is :text(_)), [value, @literal(at, literal)])
       _ = @emit(at, :test(false, miss), [is_equal])
     }
     :tuple(items) => for index, item in items {

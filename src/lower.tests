@@ -11,8 +11,13 @@ fn block_text(function: steps.Function, block: Block) -> Text {
   "{lines.join("")}v{Int(block.result)}"
 }
 
+fn program_of(text: Str) -> steps.Program {
+  written = parser.parse(text)
+  lower(written, checker.check(written))
+}
+
 fn lowered(text: Str) -> Text {
-  function = lower(parser.parse(text)).functions[0]
+  function = program_of(text).functions[0]
   block_text(function, function.body)
 }
 
@@ -38,5 +43,5 @@ test "a function is called directly, unless it's a value or its name is hidden" 
 }
 
 test "equal texts are the same word" {
-  expect lower(parser.parse(`show s { let x = ["a", "b", "a"] }`)).texts == ["a", "b"]
+  expect program_of(`show s { let x = ["a", "b", "a"] }`).texts == ["a", "b"]
 }

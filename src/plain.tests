@@ -122,6 +122,10 @@ fn calculate(at: Size, operator: Operator, left: Value, right: Value) -> Value {
     return :truth(are_equal(left, right) == (operator is :equal))
   }
 
+  if operator is :add and left is :text(first) and right is :text(second) {
+    return :text(first + second)
+  }
+
   ((a, a_power), (b, b_power)) = (left.measured(), right.measured())
   power = match operator {
     :multiply => a_power + b_power

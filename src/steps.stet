@@ -2,7 +2,7 @@
 // every allocation and every read is a step of its own.
 import ./syntax { Operator, Type }
 
-// A text is held as its index in `texts`.
+// A text that's written out is held as its index in `texts`.
 pub data Program { functions: List<Function>, texts: List<Text> }
 
 pub data Function {
@@ -28,14 +28,18 @@ pub data Block {
   outer: List<StepId>,  // the values that it uses from outside itself
 }
 
-// What's stored in an arena, apart from closures. A list's cell holds an item and the rest.
+// What's stored in an arena, apart from closures and joined texts. A list's cell holds an item and
+// the rest.
 pub type Layout = cell | cue | tuple(Size)
 
 pub type Op =
   | parameter
   | constant(Int)  // `false` and `()` are 0, and `true` is 1.
   | empty_list     // This is 0 too, and no address is.
+  | text(index: Int)
   | arithmetic(Operator)
+  | compare_texts(wants_equal: Bool)
+  | join
   | build(Layout)
   | load(Layout, index: Size)
   | fire

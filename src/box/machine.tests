@@ -88,11 +88,12 @@ test "a fault stops the show where the plain interpreter does" {
     == "no pattern here matches the value"
 }
 
-// Ways to fire an Int, a Time and a Bool named x, whatever its sign.
+// Ways to fire an Int, a Time, a Bool and a Text named x, whatever its sign.
 const firings: List<Text> = [
   `if x < 0 { fire "below" on -(x + 1) at 0s } else { fire "above" on x at 0s }`,
   `if x < 0s { fire "below" on 0 at -(x + 1ms) } else { fire "above" on 0 at x }`,
   `if x { fire "yes" on 0 at 0s }`,
+  `fire x on 0 at 0s`,
 ]
 
 test "every operator works on just the types that it should, and agrees at the extremes" {
@@ -115,8 +116,8 @@ test "every operator works on just the types that it should, and agrees at the e
   }
 
   // Ints have 11 operators and times have 10. A time can also be multiplied by an Int on either
-  // side or divided by one, and Bools and texts have `==` and `!=`.
-  expect accepted == 11 * 7 * 7 + 10 * 4 * 4 + 3 * 7 * 4 + 2 * (2 * 2 + 2 * 2)
+  // side or divided by one, and Bools and texts have `==` and `!=`. Texts also have `+`.
+  expect accepted == 11 * 7 * 7 + 10 * 4 * 4 + 3 * 7 * 4 + 2 * (2 * 2 + 2 * 2) + 2 * 2
 }
 
 test "a peak is the frames, the arenas' headers and the values" {

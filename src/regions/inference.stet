@@ -1,4 +1,4 @@
-// Infers a region for every list, tuple, cue and closure, after Tofte and Talpin.
+// Infers a region for every list, tuple, cue, closure and joined text, after Tofte and Talpin.
 //
 // Values that can flow to the same place are unified into one region. Each step touches the regions
 // that it reads or allocates in, and a call touches all that its callee may. A region that a body's
@@ -26,8 +26,9 @@ pub data Regions {
   spans: List<Span>,
   calls_using_arenas: Set<StepId>,  // the calls that touch an arena of the body that they're in
 
-  // The regions that each step needs a handle for. A build has the one that it allocates in, a call
-  // has those that it passes, and a lambda has its closure's and then those that it captures.
+  // The regions that each step needs a handle for. A build or a join has the one that it allocates
+  // in, a call has those that it passes, and a lambda has its closure's and then those that it
+  // captures.
   handles: SideTable<StepId, List<Region>>,
 }
 
@@ -40,9 +41,11 @@ pub fn infer(program: Program) -> List<Regions> {
     }
   })
 
+  texts_have_regions =
+    program.functions.any(function => function.steps.any(step => step.op is :join))
   (callers, groups) = (calls.reversed(), calls.strongly_connected_components())
   var all = program.functions.map(_ => Regions {
-    scheme: Scheme {},
+    scheme: Scheme { texts_have_regions },
     passed: [],
     spans: [],
     calls_using_arenas: Set(),
@@ -83,6 +86,7 @@ type Inference {
   function: read Function,
   unifier: Unifier,
   word: Node,
+  texts_have_regions: Bool,
   types: SideTable<StepId, Node>,
   handles: SideTable<StepId, List<Region>>,
   level: Level = 1,
@@ -103,6 +107,7 @@ fn infer_function(program: Program, known: [Regions], index: Size) -> Regions {
     function,
     unifier,
     word,
+    texts_have_regions: assumed.texts_have_regions,
     types: SideTable.filled(function.steps, word),
     handles: SideTable.filled(function.steps, List<Region>()),
   }
@@ -111,7 +116,7 @@ fn infer_function(program: Program, known: [Regions], index: Size) -> Regions {
   touched = inference.body(function.body, own.types) + assumed.touches.map(slot => own.slots[slot])
   filled = inference.handles.items.flat_map(regions => regions)
     + assumed.fills.map(slot => own.slots[slot])
-  scheme = schemes.generalize(edit inference.unifier, own.slots, touched, filled)
+  scheme = schemes.generalize(edit inference.unifier, own, touched, filled)
   passed = scheme.fills.map(slot => inference.unifier.root(own.slots[slot]))
   inference.settle_handles()
   spans = inference.spans()
@@ -171,18 +176,23 @@ fn Inference.touch_boxed(edit self, id: StepId, content: Content, parts: [Node])
   (@unifier.boxed(region, parts), region)
 }
 
+// The step reads the bytes of a text of this type.
+fn Inference.read_text(edit self, id: StepId, text: Node) {
+  if @texts_have_regions { @unifier.unify(text, @touch_boxed(id, :texts, []).0) }
+}
+
 // Returns the type of a value that the step reads or builds, its region, and its words' types.
 fn Inference.touch_layout(edit self, id: StepId, layout: Layout) -> (Node, Region, List<Node>) {
   (content, parts): (Content, List<Node>) = match layout {
     :cell => (:lists, @unknowns(1))
-    :cue => (:cues, [])
+    :cue => (:cues, @unknowns(Int(@texts_have_regions)))
     :tuple(count) => (:tuples, @unknowns(count))
   }
 
   (whole, region) = @touch_boxed(id, content, parts)
   match layout {
     :cell => (whole, region, [parts[0], whole])
-    :cue => (whole, region, List.filled(3, @word))
+    :cue => (whole, region, [parts.first() else @word, @word, @word])
     :tuple(_) => (whole, region, parts)
   }
 }
@@ -203,7 +213,19 @@ fn Inference.unify_inputs(edit self, step: Step, types: [Node]) {
 fn Inference.step(edit self, id: StepId, step: Step) -> Node {
   match step.op {
     :parameter | :constant(_) | :arithmetic(_) | :test(_, _) => @word
-    :empty_list => @unknowns(1)[0]  // It's stored nowhere, so it fits any list's region.
+    :text(_) if not @texts_have_regions => @word
+    :empty_list | :text(_) => @unknowns(1)[0]  // It's in no arena, so it fits any region.
+    :compare_texts(_) => {
+      for input in step.inputs { @read_text(id, @types[input]) }
+      @word
+    }
+    :join => {
+      // The bytes are copied, so the result shares no region with either side.
+      for input in step.inputs { @read_text(id, @types[input]) }
+      (text, region) = @touch_boxed(id, :texts, [])
+      @handles[id] = [region]
+      text
+    }
     :build(layout) => {
       (whole, region, words) = @touch_layout(id, layout)
       @unify_inputs(step, words)
@@ -212,7 +234,9 @@ fn Inference.step(edit self, id: StepId, step: Step) -> Node {
     }
     :load(layout, index) => @load(id, step, layout, index)
     :fire => {
-      @unify_inputs(step, [@touch_layout(id, :cue).0])
+      (cue, _, words) = @touch_layout(id, :cue)
+      @unify_inputs(step, [cue])
+      @read_text(id, words[0])
       @word
     }
     :call(callee) => {

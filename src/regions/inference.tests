@@ -5,8 +5,7 @@ import ../parser
 // Describes the last function's scheme, and what its own regions hold.
 fn inferred(text: Str) -> (Text, List<Content>) {
   written = parser.parse(text)
-  checker.check(written)
-  program = lower.lower(written)
+  program = lower.lower(written, checker.check(written))
   last = program.functions.size - 1
   (function, regions) = (program.functions[last], infer(program)[last])
   (
@@ -62,4 +61,23 @@ test "a recursion that wraps closures in closures has a scheme" {
   text =
     `fn f(n: Int) -> fn() { let g = f(n - 1); let cue = "a" on n at 0s; fn() { g(); fire cue } }`
   expect inferred(text) == (`fn f<p1>(Int) -> (fn() -e2-> ())@p1 touches {p1, e2}, e2 has {p1}`, [])
+}
+
+test "a join reads both sides, and stores a new text" {
+  expect inferred(`fn name(a: Text, b: Text) -> Text { a + " " + b }`)
+    == (`fn name<p3>(Text@p1, Text@p2) -> Text@p3 touches {p1, p2, p3}`, [:texts])
+}
+
+test "a cue's name has a region of its own, which is touched only to read the name" {
+  joins = `fn joins() -> Text { "a" + "b" } `
+  expect inferred(joins + `fn later(cue: Cue) -> Cue { cue.effect on 1 at cue.time }`).0
+    == `fn later<p3>(Cue(Text@p2)@p1) -> Cue(Text@p2)@p3 touches {p1, p3}`
+  expect inferred(joins + `fn f(cue: Cue, a: Text, b: Text) { if a == "" { fire cue } }`).0
+    == `fn f(Cue(Text@p2)@p1, Text@p3, Text@p4) -> () touches {p1, p2, p3}`
+}
+
+test "a closure houses a text that it captured only if that was joined" {
+  text = `fn joins() -> Text { "a" + "b" } fn f() -> fn() -> Bool { let t = ?; fn() { t == "" } }`
+  expect inferred(text.replace("?", "joins()")).0.ends_with(`e2 has {p1}`)
+  expect inferred(text.replace("?", `"ab"`)).0.ends_with(`touches {p1, e2}`)
 }

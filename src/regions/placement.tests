@@ -1,3 +1,4 @@
+import ../checker
 import ../lower
 import ../parser
 
@@ -22,7 +23,8 @@ fn outline(function: Function, spans: [Span], placement: Placement, block: Block
 }
 
 fn placed(body: Str) -> Text {
-  program = lower.lower(parser.parse("show s \{ {body} }"))
+  written = parser.parse("show s \{ {body} }")
+  program = lower.lower(written, checker.check(written))
   (function, spans) = (program.functions[0], inference.infer(program)[0].spans)
   outline(function, spans, place(function, spans), function.body)
 }

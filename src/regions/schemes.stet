@@ -3,6 +3,9 @@
 // A signature has a slot for the region of each list, tuple, cue and closure in it, and after each
 // closure's, one for the effect of calling it. Every call fills the slots afresh, even a recursive
 // one. A scheme only relates slots, so a signature has finitely many schemes.
+//
+// In a program that joins texts, each text has a slot too, and so does each cue's name. In any
+// other, every text is part of the code, and is just a word.
 import ../syntax { Type, is_type_variable }
 import ./unifier { Content, Level, Node, Unifier }
 
@@ -12,6 +15,7 @@ pub type Slot = Size
 
 // The scheme with empty lists is the most general.
 pub data Scheme {
+  texts_have_regions: Bool = false,
   same: List<(Slot, Slot)> = [],    // a slot, and the earlier one that it's the same as
   latent: List<(Slot, Slot)> = [],  // a closure's effect, and something that it includes
   touches: List<Slot> = [],         // what a call may read or allocate in
@@ -20,12 +24,13 @@ pub data Scheme {
 }
 
 // One use of a scheme. `types` has the parameters' types and then the result's.
-pub data Instance { types: List<Node>, slots: List<Node> }
+pub data Instance { types: List<Node>, slots: List<Node>, texts_have_regions: Bool }
 
 // Gives a signature's types their regions and effects.
 type Spreader {
   level: Level,
   is_call: Bool,
+  texts_have_regions: Bool,
   slots: List<Node> = [],
   variables: Map<Text, Node> = Map(),
 }
@@ -42,6 +47,9 @@ fn Spreader.spread_all(edit self, edit unifier: Unifier, types: [Type]) -> List<
 
 fn Spreader.spread(edit self, edit unifier: Unifier, written: Type) -> Node {
   match written {
+    :named(_, "Text") if @texts_have_regions => unifier.boxed(@region(edit unifier, :texts), [])
+    :named(at, "Cue") if @texts_have_regions =>
+      unifier.boxed(@region(edit unifier, :cues), [@spread(edit unifier, :named(at, "Text"))])
     :named(_, "Cue") => unifier.boxed(@region(edit unifier, :cues), [])
 
     // A function can't look inside a value whose type is a variable, so there it's just a word.
@@ -69,7 +77,7 @@ pub fn Scheme.instantiate(
   signature: [Type],
   level: Level,
 ) -> Instance {
-  var spreader = Spreader { level, is_call: level > 0 }
+  var spreader = Spreader { level, is_call: level > 0, texts_have_regions: @texts_have_regions }
   types = spreader.spread_all(edit unifier, signature)
   slots = spreader.slots
   for (slot, earlier) in @same { unifier.unify(slots[earlier], slots[slot]) }
@@ -78,14 +86,15 @@ pub fn Scheme.instantiate(
     unifier.unify(slots[slot], unifier.fresh(:region(:mixed), level))
   }
 
-  Instance { types, slots }
+  Instance { types, slots, texts_have_regions: @texts_have_regions }
 }
 
 // Reads a function's scheme from its slots, once its body has been unified with them. `touched`
 // and `filled` have what the body touches and allocates in.
-pub fn generalize(edit unifier: Unifier, slots: [Node], touched: [Node], filled: [Node]) -> Scheme {
-  house_captured_regions(edit unifier, slots)
-  var scheme = Scheme {}, slot_of = Map<Node, Slot>()
+pub fn generalize(edit unifier: Unifier, own: Instance, touched: [Node], filled: [Node]) -> Scheme {
+  slots = own.slots
+  house_captured_regions(edit unifier, slots, filled)
+  var scheme = Scheme { texts_have_regions: own.texts_have_regions }, slot_of = Map<Node, Slot>()
   for slot, node in slots {
     first = slot_of.get_or_insert(unifier.root(node), slot)
     if first != slot { scheme.same.push((slot, first)) }
@@ -107,13 +116,17 @@ pub fn generalize(edit unifier: Unifier, slots: [Node], touched: [Node], filled:
 // A closure can hold on to a region that has no slot, such as that of a list which it captured.
 // Such a region is merged with the closure's own. Giving it a new slot would free it no sooner in
 // most cases, and a recursive function could then need more slots on every pass.
-fn house_captured_regions(edit unifier: Unifier, slots: [Node]) {
+//
+// If nothing is joined in a region of texts, they're all written out, and need no home.
+fn house_captured_regions(edit unifier: Unifier, slots: [Node], filled: [Node]) {
   var captured = List<(Node, Node)>()
   has_slot = Set.of(slots.map(node => unifier.root(node)))
+  is_filled = Set.of(filled.map(node => unifier.root(node)))
   unifier.start_search()
   for slot, effect in slots {
     if unifier.kind_of(effect) is not :effect { continue }
     for node in unifier.explore(effect, 0) {
+      if unifier.kind_of(node) is :region(:texts) and not is_filled.has(node) { continue }
       if unifier.kind_of(node) is :region(_) and not has_slot.has(node) {
         captured.push((slots[slot - 1], node))
       }
@@ -143,9 +156,16 @@ fn Writer.types(edit self, types: [Type]) -> List<Text> {
 
 fn Writer.type_text(edit self, written: Type) -> Text {
   if written is :tuple([]) { return "()" }
-  if written is :named(_, name) and name != "Cue" { return name }
+  if written is :named(_, name)
+      and name != "Cue"
+      and not (name == "Text" and @scheme.texts_have_regions) {
+    return name
+  }
+
   region = @next_slot("p") + 1
   match written {
+    :named(at, "Cue") if @scheme.texts_have_regions =>
+      "Cue({@type_text(:named(at, "Text"))})@p{region}"
     :named(_, name) => "{name}@p{region}"
     :list(item) => "[{@type_text(item)}]@p{region}"
     :tuple(parts) => "({@types(parts).join(", ")})@p{region}"

@@ -8,19 +8,19 @@ fn signature() -> List<Type> {
 test "a scheme is read back from its instance" {
   scheme = Scheme { same: [(4, 0)], latent: [(3, 0), (3, 1)], touches: [0], fills: [2] }
   var unifier = Unifier.new()
-  slots = scheme.instantiate(edit unifier, signature(), 0).slots
-  expect generalize(edit unifier, slots, [slots[4]], [slots[2]]) == scheme
+  own = scheme.instantiate(edit unifier, signature(), 0)
+  expect generalize(edit unifier, own, [own.slots[4]], [own.slots[2]]) == scheme
   expect scheme.describe("f", signature())
     == `fn f<p3>([Cue@p2]@p1, a) -> (fn(Int) -e4-> [a]@p1)@p3 touches {p1}, e4 has {p1, p2}`
 }
 
 test "a region that only a closure's effect reaches is housed with the closure" {
   var unifier = Unifier.new()
-  slots = Scheme {}.instantiate(edit unifier, signature(), 0).slots
+  own = Scheme {}.instantiate(edit unifier, signature(), 0)
   (captured, inner) = (unifier.fresh(:region(:lists), 1), unifier.fresh(:effect, 1))
   local = unifier.fresh(:region(:lists), 1)
   unifier.include(inner, captured)
-  unifier.include(slots[3], inner)
-  expect generalize(edit unifier, slots, [], [captured, local])
+  unifier.include(own.slots[3], inner)
+  expect generalize(edit unifier, own, [], [captured, local])
     == Scheme { latent: [(3, 2)], fills: [2], mixed: [2] }
 }

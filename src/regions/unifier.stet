@@ -18,8 +18,9 @@ pub table Content | description: Str {
 }
 
 // An effect's parts are the regions and effects that it includes. A boxed type's first part is its
-// region. After that, a list has its item's type, a tuple has its fields' types, and a closure has
-// the effect of calling it, its parameters' types and its result's.
+// region. After that, a list has its item's type, a tuple has its fields' types, a cue has its
+// name's if texts have regions, and a closure has the effect of calling it, its parameters' types
+// and its result's.
 pub type Kind = unknown | word | boxed | region(Content) | effect
 
 type Entry { kind: Kind, parts: List<Node>, parent: Node, level: Level, last_search: Int = 0 }
