@@ -238,3 +238,35 @@ test "a joined name outlasts its arena, and is the same effect as one that's wri
     Firing { time: 1, channel: 1, effect: 0, fired_by: 6 },
   ])
 }
+
+test "a joined text lasts for as long as anything can read it" {
+  makers = `
+    fn shell(color: Text) -> Cue { color + " peony" on 1 at 0s }
+    fn firer(color: Text) -> fn() { let name = color + "!"; fn() { fire name on 1 at 0s } }
+    fn tester(color: Text) -> fn(Text) -> Bool { let name = color + "!"; fn(t) { match name { "" => false, _ => t == name } } }
+    fn tail(name: Text, n: Int) { if n == 0 { fire name on 1 at 0s } else { tail(name + "!", n - 1) } }
+    `
+  body = each(
+    `let name = { let cue = shell("r" + "ed"); cue.effect }; fire name on 1 at 0s`,
+    `for cue in map(map(["red"], fn(c) { c + c }), shell) { fire cue }`,
+    `let f = firer("r" + "ed"); let other = "x" + "y"; f()`,
+    `if tester("red")("re" + "d!") { ping(1) }`,
+    `chain(fn(c: Text) { c + c }, chain(firer, fn(f) { f() }))("red")`,
+    `tail("red", 20)`,
+  )
+
+  expect checked_run("{lists}\n{makers}\nshow s \{ {body} }") == "1 cues"
+}
+
+test "a loop that joins texts and keeps none takes no more memory as it goes on" {
+  text = each(
+    `show s { for i in 0..N { fire "red" + " " + "peony" on i at 0s } }`,
+    `fn go(n: Int, color: Text) { fire color + "!" on n at 0s; if n > 0 { go(n - 1, color) } } show s { go(N, "r" + "ed") }`,
+  )
+  expect peak_words(text.replace("N", "2")) == peak_words(text.replace("N", "500"))
+}
+
+test "a text that doubles forever runs out of the box's memory, at its `+`" {
+  program = compiler.compile(`fn f(t: Text) { f(t + t) } show s { f("a") }`)
+  expect rehearse(program, 1, 10_000).outcome == :out_of_memory(20)
+}
