@@ -55,6 +55,9 @@ const library = `
 // variable.
 data Signature { first: Shape, second: Shape, result: Shape }
 
+// `names` writes each name as a join of its parts, and changes nothing else about the program.
+type Joining = nothing | names | anything
+
 type Generator {
   rng: random.Rng,
   has_few_types: Bool,  // With fewer types, more values meet, and so share regions.
@@ -64,6 +67,7 @@ type Generator {
   is_generic: Bool = true,
   may_call: Bool = false,
   omits_types: Bool = false,
+  joins: Joining = :nothing,
   values_made: Size = 0,
   slip_at: Size? = none,  // which value is to have the wrong type
 }
@@ -74,6 +78,18 @@ fn Generator.new(seed: u64) -> Generator {
 
 pub fn program(seed: u64) -> Text {
   var generator = Generator.new(seed)
+  write(edit generator)
+}
+
+// The same as `program(seed)`, except that its names are joined from their parts.
+pub fn program_with_split_names(seed: u64) -> Text {
+  var generator = Generator { ..Generator.new(seed), joins: :names }
+  write(edit generator)
+}
+
+// A program that's dense in texts, and joins any of them.
+pub fn program_with_joins(seed: u64) -> Text {
+  var generator = Generator { ..Generator.new(seed), joins: :anything }
   write(edit generator)
 }
 
@@ -99,8 +115,9 @@ pub fn program_without_types(seed: u64) -> Text {
 
 // A loop that's written as a last call, which is passed nothing that the loop made. Each round
 // makes values, and any of its branches may use them. Every round but the last does the same.
-pub fn loop_program(seed: u64, rounds: Size) -> Text {
+pub fn loop_program(seed: u64, rounds: Size, has_joins: Bool = false) -> Text {
   var generator = Generator { ..Generator.new(seed), locals: [("any", :variable)] }
+  if has_joins { generator.joins = :anything }
   last_call = generator.branches_to("if left > 0 \{ go(left - 1, any, []) }", 3)
   """
     {library}
@@ -157,6 +174,7 @@ fn write(edit generator: Generator) -> Text {
 }
 
 fn Generator.shape(edit self, depth: Int) -> Shape {
+  if @joins is :anything and @rng.chance(0.25) { return :text }
   if not @has_few_types and @rng.chance(0.25) {
     scalars: List<Shape> = [:time, :bool, :text, :tuple([])]
     return scalars[@rng.below(scalars.size)]
@@ -260,6 +278,14 @@ fn Generator.literal(edit self, shape: Shape) -> Text {
     :bool => "true false"
     else => `"red" "gold" "blue" ""`
   })
+}
+
+// A text that's written out, or the same text in two parts.
+fn Generator.name(edit self) -> Text {
+  written = @literal(:text)
+  if @joins is not :names { return written }
+  middle = 1 + @values_made % (written.size - 1)
+  "({written[..middle]}\" + \"{written[middle..]})"
 }
 
 fn Generator.annotation(edit self, shape: Shape) -> Text {
@@ -421,11 +447,14 @@ fn Generator.by_library(edit self, shape: Shape, depth: Int) -> Text {
 fn Generator.built(edit self, shape: Shape, depth: Int) -> Text {
   match shape {
     :int | :time | :bool if depth > 0 => @calculated(shape, depth - 1)
+    :text if @joins is :anything and @rng.chance(0.4) =>
+      "({@value(:text, depth - 1)} + {@value(:text, depth - 1)})"
     :int | :time | :text if @rng.chance(0.7) and @local(:cue) is some(cue) => {
       "{cue}.{if shape is :int { "channel" } else if shape is :time { "time" } else { "effect" }}"
     }
     :bool if @rng.chance(0.7) => @calculated(shape, 0)
-    :int | :time | :bool | :text => @literal(shape)
+    :int | :time | :bool => @literal(shape)
+    :text => @name()
     :cue => "({@value(:text, 0)} on {@value(:int, depth)} at {@value(:time, depth - 1)})"
     :variable => "any"
     :list(item) => {

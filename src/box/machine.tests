@@ -1,6 +1,7 @@
 import ../compiler
 import ../generator
 import ../plain
+import ../report
 import ../trial { checked_run, last_show }
 
 fn peak_words(text: Str) -> Int {
@@ -154,8 +155,10 @@ test "a last call gives up its frame, though a later branch uses the function's 
 }
 
 test "a random loop of last calls takes no more memory as it goes on" (seed: u64) {
-  expect checked_run(generator.loop_program(seed, 2)).ends_with(" cues")
-  expect peak_words(generator.loop_program(seed, 20)) == peak_words(generator.loop_program(seed, 2))
+  has_joins = each(false, true)
+  short = generator.loop_program(seed, 2, has_joins)
+  expect checked_run(short).ends_with(" cues")
+  expect peak_words(generator.loop_program(seed, 20, has_joins)) == peak_words(short)
 }
 
 test "each level of a recursion frees the list that the level below gave it" {
@@ -269,4 +272,44 @@ test "a loop that joins texts and keeps none takes no more memory as it goes on"
 test "a text that doubles forever runs out of the box's memory, at its `+`" {
   program = compiler.compile(`fn f(t: Text) { f(t + t) } show s { f("a") }`)
   expect rehearse(program, 1, 10_000).outcome == :out_of_memory(20)
+}
+
+test "a random program that joins texts fires what the plain interpreter does" (seed: u64) {
+  expect checked_run(generator.program_with_joins(seed)).ends_with(" cues")
+}
+
+test "a fixed set of programs that join texts agree too, and fire plenty of joined names" {
+  set_time_limit(120s)
+  var joined_names = 0
+  for seed in 0..400 {
+    text = generator.program_with_joins(u64(seed))
+    expect checked_run(text).ends_with(" cues")
+    joined_names += plain.schedule_of(text).count(cue => not text.contains("\"{cue.2}\""))
+  }
+
+  expect joined_names > 1000
+}
+
+// The named schedule of a text's last show.
+fn cues_of(text: Str) -> List<(Int, Int, Text)> {
+  program = compiler.compile(text)
+  run = rehearse(program, last_show(program), memory.max_words)
+  :finished(schedule) = run.outcome else panic("the box stopped")
+  schedule.map(cue => (cue.time, cue.channel, copy run.effects[cue.effect]))
+}
+
+test "a show that joins its names fires the same cues as one that writes them out" (seed: u64) {
+  (written, joined) = (generator.program(seed), generator.program_with_split_names(seed))
+  expect joined.contains(`" + "`) and cues_of(joined) == cues_of(written)
+}
+
+fn breakdown_of(text: Str) -> Text {
+  program = compiler.compile(text)
+  run = rehearse(program, last_show(program), memory.max_words)
+  report.breakdown(program, run.meter, source.Lines.new(text))
+}
+
+test "a show that joins nothing holds the same, though its file joins texts elsewhere" (seed: u64) {
+  text = generator.program(seed)
+  expect breakdown_of(text + `fn joins() -> Text { "a" + "b" }`) == breakdown_of(text)
 }
