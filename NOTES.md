@@ -4,6 +4,8 @@
 - Does a joined text take the box's memory? The ticket doesn't say. It's taken to, since it's a value
   that the run makes and holds (rules 3 and 4). So a show that joins its names has a higher peak than
   one that writes them out, and may not fit in a box where that one does.
+- Is 1 GiB of different joined names enough for one schedule? The ticket gives no limit, but with
+  none, a short loop could fill the computer's memory and crash, against rule 6.
 
 ## Rules that must always hold
 1. No value is read after its arena has gone.
@@ -27,7 +29,8 @@
 - The schedule takes none of the box's memory. `fire` hands a cue to the firing circuit, so a cue
   and its name count only until their arenas are popped. The compiled code, the texts that are written
   out in it and the rig take none either.
-- A show is stopped, as a mistake, when it fires more than 50 million cues.
+- A show is stopped, as a mistake, when it fires more than 50 million cues, or when the different
+  joined names that it fires come to more than 1 GiB. A name counts once, however often it's fired.
 - There's no limit on steps. A loop that never ends, and neither fires nor keeps anything, runs until
   it's interrupted, with no message, and the shows after it aren't rehearsed.
 - A closure may keep all that it has returned. A million cues from a named function peak at a few
@@ -51,7 +54,7 @@
   than once, even at the same time.
 - These stop a show when it reaches them: a number that doesn't fit in 64 bits, division by zero, a
   value that no pattern matches, firing a cue whose time or channel is below 0, and firing more than
-  50 million cues. `check` doesn't find them.
+  50 million cues or 1 GiB of joined names. `check` doesn't find them.
 - Compiling stops at the first mistake.
 - Everything is worked out from left to right. `and` and `or` skip what they don't need.
 - Division rounds toward zero, and times are whole milliseconds. A time divided by a time is an Int.

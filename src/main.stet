@@ -166,7 +166,7 @@ fn ran_out(at: Size, name: Str, box_bytes: Size) -> Mistake {
 
 fn rehearse(file: SourceFile, program: Code, show: Size, options: Rehearse) -> u8 {
   // The box has all the whole words in the size that was asked for, and no more.
-  claim before machine.rehearse(_, asked, limit, _) {
+  claim before machine.rehearse(_, asked, limit, _, _) {
     asked == show and 8 * limit <= options.memory.bytes < 8 * (limit + 1)
   }
 
@@ -257,7 +257,7 @@ fn script_chosen(file: SourceFile, program: Code, options: Script) -> u8 {
 fn script_show(file: SourceFile, program: Code, show: Size, site: Rig, options: Script) -> u8 {
   // What's scripted is the schedule of a run that fit in the box: --memory's, or else the rig's.
   claim before print_script(_, _, scripted, names, passed, _) {
-    identical(passed, site) and any machine.rehearse(_, asked, _, _) returned run {
+    identical(passed, site) and any machine.rehearse(_, asked, _, _, _) returned run {
       asked == show
         and run.outcome is :finished(schedule)
         and scripted == schedule

@@ -28,11 +28,17 @@ table Fault        | message: Str {
 // up the host's memory. This many cues take about as much of it as the default box can.
 const most_cues_listed = 50_000_000
 
+// Nor are its names, and a few thousand long ones could do the same. This counts each joined name
+// once, however often it's fired.
+const most_name_bytes_listed = 1 << 30
+
 data TooManyCues {}
+data TooManyNames {}
 
 type Machine {
   memory: Memory,
   max_cues: Size,
+  name_bytes_left: Size,
   next: Int = 0,  // the next instruction
   fired: List<Firing> = [],
   effects: Set<Text> = Set(),  // the names that have been fired
@@ -60,6 +66,7 @@ pub fn rehearse(
   show: Size,
   limit: Words,
   max_cues: Size = most_cues_listed,
+  max_name_bytes: Size = most_name_bytes_listed,
 ) -> Rehearsal {
   require limit <= memory.max_words
   claim result.meter.limit == limit and result.meter.peak <= limit
@@ -73,6 +80,7 @@ pub fn rehearse(
   var machine = Machine {
     memory: Memory.new(program.regions.size, program.routines.size, limit),
     max_cues,
+    name_bytes_left: max_name_bytes,
     known_effects: List.filled(program.texts.size, none),
   }
 
@@ -89,6 +97,10 @@ pub fn rehearse(
       TooManyCues(_) => :faulted(Mistake {
         at,
         message: "this fires more than {max_cues.with_commas()} cues, so the show may never end",
+      })
+      TooManyNames(_) => :faulted(Mistake {
+        at,
+        message: "this fires more than {max_name_bytes.with_commas()} bytes of different joined names",
       })
     }
 
@@ -212,26 +224,33 @@ fn Machine.fire(edit self, program: Code, cue: Int) {
   if time < 0 { fail Fault.negative_time }
   if channel < 0 { fail Fault.negative_channel }
   if @fired.size >= @max_cues { fail TooManyCues {} }
-  effect = @effect_named(program, name)
+  effect = if name < program.texts.size {
+    @written_effect(program, name)
+  } else {
+    @joined_effect(program, name)
+  }
+
   @fired.push(Firing { time, channel, effect, fired_by: u32(@next - 1) })
 }
 
-// The schedule outlasts every arena, so it keeps its own copy of each name.
-inline fn Machine.effect_named(edit self, program: Code, text: Int) -> u32 {
-  if text >= program.texts.size {
-    name = Texts { written: program.texts, memory: @memory }.spelled(text)
-    return @list_effect(name)
-  }
-
+inline fn Machine.written_effect(edit self, program: Code, text: Int) -> u32 {
   if @known_effects[text] is some(effect) { return effect }
   effect = @list_effect(program.texts[text])
   @known_effects[text] = effect
   effect
 }
 
-fn Machine.list_effect(edit self, name: Str) -> u32 {
+// The schedule outlasts every arena, so it keeps its own copy of the name.
+fn Machine.joined_effect(edit self, program: Code, text: Int) -> u32 {
+  name = Texts { written: program.texts, memory: @memory }.spelled(text)
   if @effects.position(name) is some(effect) { return u32(effect) }
-  @effects.add(name)
+  @name_bytes_left = Size.of(@name_bytes_left - name.size) else fail TooManyNames {}
+  @list_effect(name)
+}
+
+fn Machine.list_effect(edit self, take name: Text) -> u32 {
+  if @effects.position(name) is some(effect) { return u32(effect) }
+  @effects.put(name)
   u32(@effects.size - 1)
 }
 

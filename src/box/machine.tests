@@ -189,6 +189,16 @@ test "a loop that fires forever is stopped at its `fire`, though it fits in the 
   expect rehearse(three, 0, 100, max_cues: 2).outcome is :faulted(_)
 }
 
+test "a show is stopped at the `fire` whose joined name the schedule has no room for" {
+  text = `show s { fire "written" on 1 at 0s; for c in ["a", "b", "a", "c", "b"] { fire c + "é" on 1 at 0s } }`
+  program = compiler.compile(text)
+  expect rehearse(program, 0, 100, max_name_bytes: 9).effects == ["written", "aé", "bé", "cé"]
+  expect rehearse(program, 0, 100, max_name_bytes: 8).outcome == :faulted(Mistake {
+    at: 73,
+    message: "this fires more than 8 bytes of different joined names",
+  })
+}
+
 test "a random program fires what the plain interpreter does, and reads nothing that has gone" (
   seed: u64,
 ) {
