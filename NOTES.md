@@ -36,7 +36,8 @@
 - A closure may keep all that it has returned. A million cues from a named function peak at a few
   hundred bytes, but from one closure at 24 MB.
 - A ring of thousands of functions that pass many closures or cues around, such as 4,000 that pass ten
-  closures or twenty cues, may take over a second to compile.
+  closures or twenty cues, may take over a second to compile. In a file that joins texts, a text that's
+  passed around costs about as much as a cue, and each cue about half as much again.
 - Every list, tuple, cue, closure and joined text has a region. A number, a time, a Bool or a text
   that's written out has none: it's one word of the value or the frame that holds it. Frames count
   toward the peak.

@@ -5,30 +5,13 @@ The limits are on processor time, so that a busy machine doesn't fail them.
 """
 import os
 import pathlib
-import resource
 import signal
 import subprocess
 
+from running import run, saved
+
 SHOWS = pathlib.Path(__file__).resolve().parent.parent / "shows"
 LINES = 4000
-
-
-def run(seconds, *arguments, exit_code=0):
-    def used():
-        usage = resource.getrusage(resource.RUSAGE_CHILDREN)
-        return usage.ru_utime + usage.ru_stime
-
-    before = used()
-    done = subprocess.run([os.environ["PROGRAM"], *arguments], capture_output=True, text=True)
-    took = used() - before
-    assert done.returncode == exit_code, (arguments, done.returncode, done.stderr[:300])
-    assert took < seconds, f"{arguments} took {took:.2f} s"
-    return done
-
-
-def saved(name, text):
-    pathlib.Path(name).write_text(text, encoding="utf-8")
-    return name
 
 
 def dispatcher(step, count):
@@ -59,6 +42,11 @@ def long_programs(count):
         )
         + "show s { let cues = f1(0, [], [], [])() }",
         **{f"dispatcher{step:+}": dispatcher(step, count) for step in [1, -1]},
+        "joins": finale
+        + lines(lambda n: f'fn f{n}(c: Cue, t: Text) -> Cue {{ f{(n + 1) % count}(c.effect + t on 1 at 0s, "{n}") }}')
+        + 'show s { let t0 = ""\n'
+        + lines(lambda n: f'let t{n + 1} = if t{n} == "ab" {{ "" }} else {{ t{n} + "ab" }}')
+        + "}",
         "one-show": "show s {\n" + lines(lambda n: f'fire "e{n}" on {n} at {n}ms') + "}",
         "one-list": "show s { for c in [" + lines(lambda n: f'"e" on {n} at 0s,') + "] { fire c } }",
         "else-if": "show s { " + lines(lambda n: f'if {n} == 9 {{ fire "e" on 1 at 0s }} else') + "{} }",
@@ -158,6 +146,7 @@ def each_kind_of_nesting_runs_or_gets_a_message():
         ("same(", "1", ")"),
         ("not ", "true", ""),
         ("", "true", " and true"),
+        ("", '"a"', ' + "a"'),
         ("match 1 { _ => ", "1", " }"),
         ("if ", "true", " { true } else { false }"),
     ]:
