@@ -266,6 +266,9 @@ fn script_show(file: SourceFile, program: Code, show: Size, site: Rig, options: 
     }
   }
 
+  // A rig's stock is counted by effect, so two effects with one name could use twice as much.
+  claim before print_script(_, _, _, names, _, _) { machine.are_all_different(names) }
+
   claim if succeeds and result == 0 { print_script returned 0 }
 
   box_bytes = (options.memory else site.memory else usual_size).bytes

@@ -60,6 +60,12 @@ spec fn has_asked_for_more_than(limit: Int) -> Bool {
   any Meter.add(meter, _, words) returned false { meter.total + words > limit }
 }
 
+pub spec fn are_all_different(names: [Text]) -> Bool {
+  every j in 0..names.size {
+    every i in 0..j { names[i] != names[j] }
+  }
+}
+
 // Runs the show that's the given routine, on an empty box with room for `limit` words.
 pub fn rehearse(
   program: Code,
@@ -76,6 +82,7 @@ pub fn rehearse(
   claim (result.outcome is :out_of_memory(_)) == has_asked_for_more_than(limit)
   claim (result.outcome is :finished(_)) == (Machine.run returned _)
   claim if result.outcome is :finished(schedule) { schedule.map(cue => cue.time).is_sorted() }
+  claim are_all_different(result.effects)
 
   var machine = Machine {
     memory: Memory.new(program.regions.size, program.routines.size, limit),
@@ -249,6 +256,10 @@ fn Machine.joined_effect(edit self, program: Code, text: Int) -> u32 {
 }
 
 fn Machine.list_effect(edit self, take name: Text) -> u32 {
+  // No cue that's been fired changes its name.
+  claim @effects.keys().starts_with((old @effects).keys())
+  claim @effects.keys()[result] == old name
+
   if @effects.position(name) is some(effect) { return u32(effect) }
   @effects.put(name)
   u32(@effects.size - 1)
