@@ -23,18 +23,29 @@ type Scope = List<(Text, Frozen<Value>)>
 // A time, a channel, an effect and the place of the `fire`.
 pub type Firing = (Int, Int, Text, Size)
 
-pub type Ending = finished(schedule: List<Firing>) | faulted(Mistake) | unfinished
+pub type Ending = finished(schedule: List<Firing>) | faulted(Mistake) | unfinished | text_too_long
 
-type Plain { functions: Frozen<List<Function>>, steps_left: Size?, fired: List<Firing> = [] }
+type Plain {
+  functions: Frozen<List<Function>>,
+  steps_left: Size?,
+  max_text_bytes: Size?,
+  fired: List<Firing> = [],
+}
+
 data OutOfSteps {}
+data TextTooLong {}
 
 // Runs the last show in a well-typed program. A schedule is in order of time.
-pub fn ending_of(text: Str, max_steps: Size?) -> Ending {
+pub fn ending_of(text: Str, max_steps: Size?, max_text_bytes: Size? = none) -> Ending {
   functions = Frozen.of(parser.parse(text).functions)
   show = functions.value.last_where(each => each.is_show) else panic("there's no show")
-  var plain = Plain { functions, steps_left: max_steps }
+  var plain = Plain { functions, steps_left: max_steps, max_text_bytes }
   plain.perform(show.body, []) catch e {
-    return if e is Mistake(mistake) { :faulted(mistake) } else { :unfinished }
+    return match e {
+      Mistake(mistake) => :faulted(mistake)
+      TextTooLong(_) => :text_too_long
+      else => :unfinished
+    }
   }
 
   :finished(plain.fired.sorted_by(firing => firing.0))
@@ -201,7 +212,12 @@ fn Plain.value_of(edit self, expr: Expr, scope: Scope) -> Value {
     :negate(a) => return calculate(expr.at, :multiply, :number(-1), @value_of(a, scope))
     :invert(a) => return :truth(not @holds(a, scope))
     :binary(operator, a, b) => {
-      return calculate(expr.at, operator, @value_of(a, scope), @value_of(b, scope))
+      answer = calculate(expr.at, operator, @value_of(a, scope), @value_of(b, scope))
+      if answer is :text(text) and @max_text_bytes is some(most) and text.size > most {
+        fail TextTooLong {}
+      }
+
+      return answer
     }
     :both(a, b) => return :truth(@holds(a, scope) and @holds(b, scope))
     :either(a, b) => return :truth(@holds(a, scope) or @holds(b, scope))

@@ -15,13 +15,19 @@ pub fn last_show(program: Code) -> Size {
 
 // Runs the last show in a text, and checks it against the plain interpreter and the rules about
 // memory. Returns how many cues it fired, or what stopped it. The box isn't tried on a show that
-// takes the plain interpreter more than `max_steps`, since that one may never end.
-pub fn checked_run(text: Str, max_steps: Size? = none) -> Text {
+// takes the plain interpreter more than `max_steps`, since that one may never end. If a show joins
+// a text of more than `max_text_bytes`, it mustn't fit in a box of that size.
+pub fn checked_run(text: Str, max_steps: Size? = none, max_text_bytes: Size? = none) -> Text {
   program = compiler.compile(text)
   show = last_show(program)
-  expected = match plain.ending_of(text, max_steps) {
+  expected = match plain.ending_of(text, max_steps, max_text_bytes) {
     :finished(schedule) => schedule
     :unfinished => return "unfinished"
+    :text_too_long => {
+      box_bytes = max_text_bytes else panic("no text is too long")
+      expect rehearse(program, show, box_bytes / 8).outcome is :out_of_memory(_)
+      return "too big"
+    }
     :faulted(mistake) => {
       expect rehearse(program, show, memory.max_words).outcome == :faulted(mistake)
       return mistake.message

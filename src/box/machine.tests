@@ -284,8 +284,18 @@ test "a text that doubles forever runs out of the box's memory, at its `+`" {
   expect rehearse(program, 1, 10_000).outcome == :out_of_memory(20)
 }
 
+// A few of these programs multiply a text's length again and again, far past any box's size.
+fn run_with_joins(seed: u64) -> Text {
+  checked_run(generator.program_with_joins(seed), max_text_bytes: 1 << 20)
+}
+
 test "a random program that joins texts fires what the plain interpreter does" (seed: u64) {
-  expect checked_run(generator.program_with_joins(seed)).ends_with(" cues")
+  ending = run_with_joins(seed)
+  expect ending.ends_with(" cues") or ending == "too big"
+}
+
+test "a random program whose texts grow to gigabytes is said not to fit" {
+  expect run_with_joins(17985754121286462627) == "too big"
 }
 
 test "a fixed set of programs that join texts agree too, and fire plenty of joined names" {
