@@ -544,3 +544,49 @@ test "a joined text is in the schedule, the peak and the compiled form" with sce
     expect run_command("explain a.fuse").stdout.contains("x5 = store x2 joined to x3 in x4\n")
   })
 }
+
+// The first line of the message from a command that finds a mistake, and prints nothing else.
+fn complaint(run: CommandResult) -> Text {
+  expect run.exit_code == 1 and run.stdout == ""
+  run.stderr.cut('\n').0
+}
+
+test "an arm that seems to compare with a name's value is refused" with scenarios {
+  by_let = `
+    show s {
+      let red = "red"
+      match "blue" { red => fire "red peony" on 1 at 0s, _ => {} }
+    }
+    `
+  by_parameter = `
+    fn accent(center: Int, cue: Cue) {
+      match (cue.effect, cue.channel) {
+        ("comet", center) => fire "salute" on center at cue.time
+        _ => fire cue
+      }
+    }
+
+    show s { accent(8, "comet" on 1 at 0s) }
+    `
+  (show, start) = each((by_let, "3:18: `red`"), (by_parameter, "3:15: `center`"))
+  reason = "already has a value, but a name in a pattern matches everything; `==` compares values"
+  scripting(show, lake, () => {
+    expect complaint(run_command("check show.fuse")) == "show.fuse:{start} {reason}"
+    expect complaint(run_script()) == "show.fuse:{start} {reason}"
+  })
+}
+
+test "an arm that leaves nothing for those after it is refused" with scenarios {
+  show = `
+    show s {
+      match false {
+        True => fire "red peony" on 1 at 0s
+        False => {}
+      }
+    }
+    `
+  with_file(show, () => {
+    expect complaint(run_command("{each("check", "rehearse")} a.fuse"))
+      == "a.fuse:3:5: this pattern matches everything, so the arms after it are never tried"
+  })
+}
