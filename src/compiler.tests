@@ -2,7 +2,7 @@
 // each has to be refused with a message or else run just as the plain interpreter does.
 import random
 import scan
-import ./generator
+import ./generator { BadArm }
 import ./lexer { Kind, Token }
 import ./listing
 import ./source { Lines, Mistake }
@@ -49,6 +49,31 @@ test "most of a fixed set of such slips are refused" {
   verdicts = List.filled_by(600, seed => slip_verdict(u64(seed)))
   expect verdicts.all(each => each is :refused(_) | :ran | :faulted)
   expect verdicts.count(each => each is :refused(_)) > 540
+}
+
+// Returns whether the program had a bad arm.
+fn check_arms(seed: u64, kind: BadArm) -> Bool {
+  text = generator.program_with_bad_arms(seed, kind)
+  found = verdict(text)
+  tab = text.find('\t') else {
+    expect found is :ran
+    return false
+  }
+
+  advice = if kind is :reused_name { "`==` compares values" } else { "matches everything" }
+  expect found is :refused(mistake) and mistake.at == tab + 1 and mistake.message.contains(advice)
+  true
+}
+
+test "a program is refused at its first bad arm, and runs if it has none" (seed: u64) {
+  _ = check_arms(seed, each(BadArm.all))
+}
+
+test "of a fixed set of such programs, plenty have a bad arm and plenty don't" {
+  set_time_limit(120s)
+  kind = each(BadArm.all)
+  refused = List.filled_by(150, seed => check_arms(u64(seed), kind)).count(is_bad => is_bad)
+  expect 15 < refused < 135
 }
 
 test "a program whose types are inferred runs as the plain interpreter does" (seed: u64) {

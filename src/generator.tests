@@ -58,6 +58,10 @@ data Signature { first: Shape, second: Shape, result: Shape }
 // `names` writes each name as a join of its parts, and changes nothing else about the program.
 type Joining = nothing | names | anything
 
+// An arm that has to be refused: one with a name that already has a value, or one before the last
+// that has only names, `_` and tuples.
+pub type BadArm = reused_name | catch_all
+
 type Generator {
   rng: random.Rng,
   has_few_types: Bool,  // With fewer types, more values meet, and so share regions.
@@ -70,6 +74,7 @@ type Generator {
   joins: Joining = :nothing,
   values_made: Size = 0,
   slip_at: Size? = none,  // which value is to have the wrong type
+  bad_arms: BadArm? = none,
 }
 
 fn Generator.new(seed: u64) -> Generator {
@@ -103,6 +108,12 @@ pub fn program_with_slip(seed: u64) -> Text {
     slip_at: counter.rng.below(counter.values_made),
   }
 
+  write(edit generator)
+}
+
+// A program that may have bad arms of one kind. Each name or pattern at fault comes after a tab.
+pub fn program_with_bad_arms(seed: u64, kind: BadArm) -> Text {
+  var generator = Generator { ..Generator.new(seed), bad_arms: kind }
   write(edit generator)
 }
 
@@ -405,13 +416,55 @@ fn Generator.compound(edit self, shape: Shape, depth: Int) -> Text {
 fn Generator.by_match(edit self, subject: Shape, shape: Shape, depth: Int) -> Text {
   binding = @let(subject, @value(subject, depth))
   (name, mark, last) = (copy @locals[@locals.size - 1].0, @locals.size, @rng.between(1, 2))
-  var arms = List<Text>()
+  keeps_catch_all = @keeps(:catch_all)
+  var arms = List<(Text, Text)>(), needs_list = false
   for index in 0..=last {
-    arms.push("{@pattern(subject, mark, index < last)} => {@value(shape, depth)}")
+    (pattern, lets) = @with_new_names(@pattern(subject, mark, index < last), mark)
+    is_bad = index < last and is_catch_all(pattern)
+    tab = if is_bad and keeps_catch_all { "\t" } else { "" }
+    if is_bad and not keeps_catch_all { needs_list = true }
+    body = @value(shape, depth)
+    arms.push((tab + pattern, if lets == "" { body } else { "\{ {lets}{body} }" }))
     @locals.truncate(mark)
   }
 
-  "\{ {binding}; match {name} \{ {arms.join(", ")} } }"
+  // In a list, a pattern that matches everything can come before others.
+  (open, close) = if needs_list { ("[", "]") } else { ("", "") }
+  written = arms.map(((pattern, body)) => "{open}{pattern}{close} => {body}")
+  "\{ {binding}; match {open}{name}{close} \{ {written.join(", ")} } }"
+}
+
+// Whether to leave in a bad arm.
+fn Generator.keeps(edit self, kind: BadArm) -> Bool { @bad_arms == kind and @rng.chance(0.3) }
+
+fn is_catch_all(pattern: Str) -> Bool {
+  tokens_of(pattern).all(token => {
+    token.kind is :name(_) | :mark(:underscore | :open_paren | :comma | :close_paren) | :end
+  })
+}
+
+fn tokens_of(pattern: Str) -> List<lexer.Token> {
+  lexer.tokenize(pattern) catch _ { panic("not a pattern") }
+}
+
+// Replaces the names that an arm can't reuse, and returns the `let`s that its body has instead.
+fn Generator.with_new_names(edit self, pattern: Str, mark: Size) -> (Text, Text) {
+  var renamed: Text = pattern, lets = ""
+  for token in reverse tokens_of(pattern) {
+    :name(name) = token.kind else continue
+    if pattern[..token.at].ends_with("..") or not @locals[..mark].any(local => local.0 == name) {
+      continue
+    }
+
+    if @keeps(:reused_name) {
+      renamed.insert(token.at, "\t")
+    } else {
+      renamed.insert(token.at, "new{@names}_")
+      lets.add("let {name} = new{@names}_{name}; ")
+    }
+  }
+
+  (renamed, lets)
 }
 
 // A call whose result is the value, so that it may be a tail call.
