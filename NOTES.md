@@ -24,6 +24,8 @@
 10. A million cues get their script, or their refusal, in seconds.
 11. A show that joins its effects' names fires the same cues, in the same order, as one that writes
     those names out in full.
+12. A show gets a message, and never a schedule or a script, if an arm's pattern has a name that already
+    has a value, other than just after `..`, or an arm before the last has only names, `_` and tuples.
 
 ## Other rules
 - The schedule takes none of the box's memory. `fire` hands a cue to the firing circuit, so a cue
@@ -57,6 +59,8 @@
   value that no pattern matches, firing a cue whose time or channel is below 0, and firing more than
   50 million cues or 1 GiB of joined names. `check` doesn't find them.
 - Compiling stops at the first mistake.
+- An arm that breaks both parts of rule 12 is told about its name. An arm can reuse the name of a function
+  or a show. `[..rest]` can come before other arms, though it matches every list.
 - Everything is worked out from left to right. `and` and `or` skip what they don't need.
 - Division rounds toward zero, and times are whole milliseconds. A time divided by a time is an Int.
 - `==` and `!=` work on Int, Time, Bool and Text, and `<` on Int and Time.

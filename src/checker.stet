@@ -2,7 +2,9 @@
 // and the types inside it are inferred. Later passes rely on a program having passed.
 import ./scope { Scope }
 import ./source { Mistake }
-import ./syntax { Expr, Function, Literal, Operator, Parameter, Pattern, Program, Statement, Type }
+import ./syntax {
+  Arm, Expr, Function, Literal, Operator, Parameter, Pattern, Program, Statement, Type,
+}
 import ./types { Shape, TypeId, Types }
 
 // The places of the operators whose operands are texts.
@@ -230,11 +232,7 @@ fn Checker.check(edit self, expr: Expr, expected: TypeId) {
       if otherwise is some(body) { @check(body, expected) }
       return
     }
-    :choice(subject, arms) => {
-      subject_type = @infer(subject)
-      for arm in arms { @check_under(arm.pattern, subject_type, arm.body, expected) }
-      return
-    }
+    :choice(subject, arms) => return @check_arms(arms, @infer(subject), expected)
     :count(pattern, from, to, body) => {
       _ = @check_is(from, :int)
       @loop_body(pattern, @check_is(to, :int), body)
@@ -341,6 +339,44 @@ fn Checker.check_block(edit self, statements: [Statement], last: Expr, expected:
 
   @check(last, expected)
   @locals.leave(mark)
+}
+
+fn Checker.check_arms(edit self, arms: [Arm], subject: TypeId, expected: TypeId) {
+  for index, arm in arms {
+    @require_new_names(arm.pattern)
+    if index < arms.size - 1 and is_catch_all(arm.pattern) {
+      fail Mistake {
+        at: arm.pattern.at,
+        message: "this pattern matches everything, so the arms after it are never tried",
+      }
+    }
+
+    @check_under(arm.pattern, subject, arm.body, expected)
+  }
+}
+
+// In an arm, a name that already has a value would read as a comparison with that value.
+fn Checker.require_new_names(self, pattern: Pattern) {
+  match pattern.form {
+    :anything | :literal(_) => {}
+    :name(name) => if @locals.find(name) is not none {
+      reason = "a name in a pattern matches everything; `==` compares values"
+      fail Mistake { at: pattern.at, message: "`{name}` already has a value, but {reason}" }
+    }
+    :list(items, rest) => {
+      for item in items { @require_new_names(item) }
+      if rest is some(more) and more.form is not :name(_) { @require_new_names(more) }
+    }
+    :tuple(items) => for item in items { @require_new_names(item) }
+  }
+}
+
+fn is_catch_all(pattern: Pattern) -> Bool {
+  match pattern.form {
+    :anything | :name(_) => true
+    :tuple(items) => items.all(item => is_catch_all(item))
+    :literal(_) | :list(_, _) => false
+  }
 }
 
 fn Checker.loop_body(edit self, pattern: Pattern, item_type: TypeId, body: Expr) -> TypeId {

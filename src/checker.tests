@@ -139,6 +139,39 @@ test "calls and names are checked" {
   expect verdict(`fn f() {} show f {}`) == "f `f` is defined twice"
 }
 
+test "an arm can't reuse a name, whatever gave it a value and wherever it is in the pattern" {
+  around = each(
+    `fn f(x: Int) { ? }`,
+    `show s { let f = fn(x) { fn() { ? } } }`,
+    `show s { let (_, x) = (1, 2); ? }`,
+    `show s { for x in 0..1 { ? } }`,
+    `show s { match 1 { x => ? } }`,
+    `show s { match [1] { [_, ..x] => ? } }`,
+  )
+  arm = each(`1 { x `, `(1, 1) { (1, x )`, `[1] { [x , .._]`, `[1] { [_, ..[x ]]`)
+  expect verdict(around.replace("?", "match {arm} => () }"))
+    .starts_with("x `x` already has a value")
+}
+
+test "an arm can reuse a name after `..`, a function's name, or one that's out of scope" {
+  expect in_show(
+    each(
+      `let xs = [[1]]; match xs { [[x, ..xs]] => (), [x, ..xs] => (), x => () }`,
+      `match (1, 2) { (map, s) => () }`,
+      `{ let x = 1 }; let x = match 1 { x => x }`,
+      `match 1 { x => { let (x, _) = (x, x); for x in [x] { fn(x) {}(x) } } }`,
+    )
+  ) == "ok"
+  expect in_show(`match (1, 2) { (x, x ) => () }`) == "x `x` is named twice"
+}
+
+test "only the last arm can have nothing but names, `_` and tuples" {
+  (subject, pattern) = each(("1", "_"), ("1", "n"), ("()", "()"), ("(1, (2, ()))", "(a,(_,()))"))
+  expect in_show("match {subject} \{ {pattern} => () }") == "ok"
+  expect in_show("match {subject} \{ {pattern} => (), _ => () }")
+    == "{pattern} this pattern matches everything, so the arms after it are never tried"
+}
+
 test "a function can't assume anything about its type variables" {
   expect verdict(`fn f(x: a, y: b) -> a { y }`) == "y expected a, but found b"
   expect verdict(`fn f(x: a) -> Bool { x == x }`) == "== `==` doesn't work on a and a"
