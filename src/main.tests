@@ -590,3 +590,61 @@ test "an arm that leaves nothing for those after it is refused" with scenarios {
       == "a.fuse:3:5: this pattern matches everything, so the arms after it are never tried"
   })
 }
+
+test "a backward sweep stops the show at its `for`" with scenarios {
+  show = `
+    fn sweep(from: Int, to: Int, start: Time) {
+      for c in from..to { fire "comet" on c at start }
+    }
+
+    show s {
+      sweep(1, 5, 0s)
+      sweep(5, 1, 2s)
+    }
+    `
+  scripting(show, "channel 1..6 pins 2\neffect \"comet\"\n", () => {
+    expect complaint(run_script(each("", "--pull")))
+      == "show.fuse:2:3: this range ends below its start, and ranges only count up"
+    expect run_command("rehearse show.fuse") == CommandResult {
+      exit_code: 1,
+      stdout: "show s\n\ns was stopped by a mistake.\n",
+      stderr: run_script().stderr,
+    }
+  })
+}
+
+test "an empty range, a backward one that isn't reached and reused names are fine" with scenarios {
+  show = `
+    fn total(xs: [Int]) -> Int {
+      match xs {
+        [x, ..xs] => x + total(xs)
+        [] => 0
+      }
+    }
+
+    show s {
+      let c = 1
+      let c = c + total([1, 2])
+      for c in 3..3 { fire "no" on c at 0s }
+      if c < 0 { for c in 5..1 { fire "no" on c at 0s } }
+      for c in 1..2 { fire "yes" on c at 0s }
+      match (c, 2) {
+        (other, 1) => fire "no" on other at 1s
+        (other, _) => fire "yes" on other at 1s
+      }
+      match c + 1 {
+        4 => fire "no" on 1 at 2s
+        other => fire "yes" on other at 2s
+      }
+    }
+    `
+  expected = `
+    ignite,channel,pin,effect,seen
+    0,1,1,"yes",0
+    1000,4,1,"yes",1000
+    2000,5,1,"yes",2000
+    `
+  scripting(show, "channel 1..6 pins 2\neffect \"yes\"\neffect \"no\"\n", () => {
+    expect run_script() == CommandResult { stdout: "{expected}\n" }
+  })
+}
