@@ -49,6 +49,7 @@ const library = `
   fn chain(f: fn(a) -> b, g: fn(b) -> c) -> fn(a) -> c { fn(x) { g(f(x)) } }
   fn always(x: a) -> fn(b) -> a { fn(_) { x } }
   fn same(x: a) -> a { x }
+  fn larger(a: Int, b: Int) -> Int { if a > b { a } else { b } }
   `
 
 // Every function also takes `fuel`, which falls with each call, and `any`, a value of its type
@@ -75,6 +76,7 @@ type Generator {
   values_made: Size = 0,
   slip_at: Size? = none,  // which value is to have the wrong type
   bad_arms: BadArm? = none,
+  may_count_down: Bool = false,
 }
 
 fn Generator.new(seed: u64) -> Generator {
@@ -114,6 +116,12 @@ pub fn program_with_slip(seed: u64) -> Text {
 // A program that may have bad arms of one kind. Each name or pattern at fault comes after a tab.
 pub fn program_with_bad_arms(seed: u64, kind: BadArm) -> Text {
   var generator = Generator { ..Generator.new(seed), bad_arms: kind }
+  write(edit generator)
+}
+
+// A program whose ranges may end below their starts, which is its only fault.
+pub fn program_with_any_ranges(seed: u64) -> Text {
+  var generator = Generator { ..Generator.new(seed), may_count_down: true }
   write(edit generator)
 }
 
@@ -354,7 +362,9 @@ fn Generator.statement(edit self, depth: Int) -> Text {
   }
 
   if choice == 8 and depth > 0 {
-    return @for_loop(:int, "{@value(:int, 0)} % 2..{@value(:int, depth - 1)} % 4", depth)
+    (from, to) = ("{@value(:int, 0)} % 2", "{@value(:int, depth - 1)} % 4")
+    end = if @may_count_down { to } else { "larger({from}, {to})" }
+    return @for_loop(:int, "{from}..{end}", depth)
   }
 
   if choice == 9 and depth > 0 {

@@ -254,9 +254,12 @@ fn Plain.value_of(edit self, expr: Expr, scope: Scope) -> Value {
       fail Mistake { at: expr.at, message: "no pattern here matches the value" }
     }
     :count(pattern, from, to, body) => {
-      for n in @value_of(from, scope).number_in()..@value_of(to, scope).number_in() {
-        @perform(body, bound(pattern, :number(n), scope))
+      (start, end) = (@value_of(from, scope).number_in(), @value_of(to, scope).number_in())
+      if end < start {
+        fail Mistake { at: expr.at, message: "this range ends below its start, and ranges only count up" }
       }
+
+      for n in start..end { @perform(body, bound(pattern, :number(n), scope)) }
     }
     :walk(pattern, items, body) => {
       for item in @value_of(items, scope).items() {

@@ -89,6 +89,40 @@ test "a fault stops the show where the plain interpreter does" {
     == "no pattern here matches the value"
 }
 
+const backward = "this range ends below its start, and ranges only count up"
+
+test "a range fires a cue for each step between its ends, or else stops the show" {
+  for from in -3..=3 {
+    for to in -3..=3 {
+      expect in_show("for _ in {from}..{to} \{ ping(1) }")
+        == if from <= to { "{to - from} cues" } else { backward }
+    }
+  }
+}
+
+test "a range's ends can be further apart than 64 bits hold" {
+  ends = "let (low, high) = (-9223372036854775807 - 1, 9223372036854775807)"
+  expect in_show("{ends}; for _ in high..low \{}") == backward
+  expect in_show("{ends}; for _ in low..high \{ ping(1 / 0) }") == "this divides by zero"
+  expect in_show("{ends}; for _ in {each("low..low", "high..high")} \{ ping(1) }") == "0 cues"
+}
+
+fn run_with_any_ranges(seed: u64) -> Text {
+  ending = checked_run(generator.program_with_any_ranges(seed))
+  expect ending.ends_with(" cues") or ending == backward
+  ending
+}
+
+test "a random program stops at the first backward range that it reaches" (seed: u64) {
+  _ = run_with_any_ranges(seed)
+}
+
+test "of a fixed set of such programs, plenty reach a backward range and plenty don't" {
+  set_time_limit(120s)
+  endings = List.filled_by(200, seed => run_with_any_ranges(u64(seed)))
+  expect 10 < endings.count(ending => ending == backward) < 150
+}
+
 // Ways to fire an Int, a Time, a Bool and a Text named x, whatever its sign.
 const firings: List<Text> = [
   `if x < 0 { fire "below" on -(x + 1) at 0s } else { fire "above" on x at 0s }`,
