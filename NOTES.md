@@ -26,6 +26,8 @@
     those names out in full.
 12. A show gets a message, and never a schedule or a script, if an arm's pattern has a name that already
     has a value, other than just after `..`, or an arm before the last has only names, `_` and tuples.
+13. A show that reaches a range whose end is below its start gets a message, and never a schedule or a
+    script.
 
 ## Other rules
 - The schedule takes none of the box's memory. `fire` hands a cue to the firing circuit, so a cue
@@ -56,8 +58,8 @@
 - Cues with the same time are listed in the order that they were fired. A channel can be fired more
   than once, even at the same time.
 - These stop a show when it reaches them: a number that doesn't fit in 64 bits, division by zero, a
-  value that no pattern matches, firing a cue whose time or channel is below 0, and firing more than
-  50 million cues or 1 GiB of joined names. `check` doesn't find them.
+  backward range, a value that no pattern matches, firing a cue whose time or channel is below 0, and
+  firing more than 50 million cues or 1 GiB of joined names. `check` doesn't find them.
 - Compiling stops at the first mistake.
 - An arm that breaks both parts of rule 12 is told about its name. An arm can reuse the name of a function
   or a show. `[..rest]` can come before other arms, though it matches every list.

@@ -293,7 +293,7 @@ fn Emitter.choose(edit self, step: Step, ending: Ending) {
 
 fn Emitter.count(edit self, body: Block, from: Register, to: Register) {
   counter = @frame.define(body.parameters[0])
-  @add(:move(counter, from))
+  @add(:start_count(counter, from, to))
   entry = @add_jump(:jump(0))
   _ = @block(body, :dropped)
   @add(:increment(counter))

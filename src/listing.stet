@@ -40,6 +40,7 @@ fn instruction_text(program: Code, instruction: Instruction, lines: Lines) -> Te
     :arithmetic(target, operator, a, b) => "x{target} = x{a} {operator.spelling} x{b}"
     :compare_texts(target, wants_equal, a, b) =>
       "x{target} = x{a} {if wants_equal { "==" } else { "!=" }} x{b}"
+    :start_count(counter, from, to) => "x{counter} = x{from}, or stop if x{to} < x{from}"
     :increment(counter) => "x{counter} += 1"
     :push_arena(target, region) => {
       "x{target} = push {report.region_text(region, program.regions[region], lines)}"

@@ -256,7 +256,10 @@ fn Plain.value_of(edit self, expr: Expr, scope: Scope) -> Value {
     :count(pattern, from, to, body) => {
       (start, end) = (@value_of(from, scope).number_in(), @value_of(to, scope).number_in())
       if end < start {
-        fail Mistake { at: expr.at, message: "this range ends below its start, and ranges only count up" }
+        fail Mistake {
+          at: expr.at,
+          message: "this range ends below its start, and ranges only count up",
+        }
       }
 
       for n in start..end { @perform(body, bound(pattern, :number(n), scope)) }

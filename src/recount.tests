@@ -142,7 +142,7 @@ fn Recount.step(edit self) {
   @frame().next += 1
   match program.instructions[label] {
     :constant(target, word) => @set(target, word)
-    :move(target, from) => @set(target, @get(from))
+    :move(target, from) | :start_count(target, from, _) => @set(target, @get(from))
     :arithmetic(target, operator, a, b) => @set(target, answer(operator, @get(a), @get(b)))
     :compare_texts(target, wants_equal, a, b) =>
       @set(target, Int((@text(@get(a)) == @text(@get(b))) == wants_equal))

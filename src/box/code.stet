@@ -17,6 +17,7 @@ pub type Instruction =
   | move(Register, Register)
   | arithmetic(Register, Operator, Register, Register)
   | compare_texts(Register, wants_equal: Bool, Register, Register)
+  | start_count(Register, from: Register, to: Register)
   | increment(Register)
   | push_arena(handle: Register, region: u32)
   | pop_arenas(count: u32)

@@ -19,6 +19,7 @@ pub data Rehearsal { outcome: Outcome, meter: Meter, effects: List<Text> = [] }
 table Fault        | message: Str {
   overflow         | "this number doesn't fit in 64 bits"
   division_by_zero | "this divides by zero"
+  backward_range   | "this range ends below its start, and ranges only count up"
   no_match         | "no pattern here matches the value"
   negative_time    | "this fires a cue before the show starts"
   negative_channel | "this fires a cue on a channel below 0"
@@ -155,6 +156,10 @@ fn Machine.run(edit self, program: Code, show: Size) {
       :compare_texts(target, wants_equal, a, b) => {
         are_equal = Texts { written: program.texts, memory: @memory }.are_equal(@get(a), @get(b))
         @set(target, Int(are_equal == wants_equal))
+      }
+      :start_count(counter, from, to) => {
+        if @get(to) < @get(from) { fail Fault.backward_range }
+        @set(counter, @get(from))
       }
       :increment(counter) => @set(counter, @get(counter) + 1)
       :push_arena(target, region) => @set(target, @memory.push_arena(region))
