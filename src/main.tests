@@ -648,3 +648,46 @@ test "an empty range, a backward one that isn't reached and reused names are fin
     expect run_script() == CommandResult { stdout: "{expected}\n" }
   })
 }
+
+test "a closure's parameters take the types that the rest of it needs" with scenarios {
+  show = `
+    show s {
+      let comet = fn(start, delay) { fire "comet" on 1 at start + delay }
+      let shell = fn(color, shape) { fire color + shape on 2 at 0s }
+      let spaced = fn(a, b) { a + b + " " }
+      let on_beat = fn(t, beat) { if t > beat { fire "comet" on 3 at t - t % beat } }
+      let mirror = fn(t) { fire "comet" on 4 at -t }
+      let sum = fn(a, b) { a + b }
+      comet(1s, 250ms)
+      shell(spaced("go", "ld"), "willow")
+      on_beat(2.3s, 500ms)
+      on_beat(400ms, 500ms)
+      mirror(0s - 3s)
+      fire "comet" on sum(2, 3) at 4s
+    }
+    `
+  expected = `
+    ignite,channel,pin,effect,seen
+    0,2,1,"gold willow",0
+    1250,1,1,"comet",1250
+    2000,3,1,"comet",2000
+    3000,4,1,"comet",3000
+    4000,5,1,"comet",4000
+    `
+  scripting(show, "channel 1..6 pins 1\neffect \"comet\"\neffect \"gold willow\"\n", () => {
+    expect run_script() == CommandResult { stdout: "{expected}\n" }
+  })
+}
+
+test "an operator has to work on the type that its closure turns out to need" with scenarios {
+  show = `
+    show s {
+      let shell = fn(name, color) { fire name - color on 1 at 0s }
+      shell("red peony", "red ")
+    }
+    `
+  with_file(show, () => {
+    expect complaint(run_command("check a.fuse"))
+      == "a.fuse:2:43: `-` doesn't work on Text and Text"
+  })
+}
