@@ -1,4 +1,7 @@
+import random
+import ./compiler
 import ./parser
+import ./trial
 
 // Returns the first mistake's message, after the word that it points at.
 fn verdict(text: Str) -> Text {
@@ -127,6 +130,87 @@ test "a parameter that's added to a text is a Text, and two that are added toget
   expect accepted_in("let x = fn(a, b) \{ a + b }(?, ?)") == "int"
   expect in_show(`let f = fn(a, b) { a + b + "s" }`) == "+ `+` doesn't work on Int and Text"
   expect in_show(`let x = map(["a"], fn(a) { a + a })`) == "ok"
+}
+
+// A value of each type that has operators, and a statement which needs `?` to have that type.
+table Scalar | written: Str | value: Str | use: Str {
+  int        | "Int"        | "7"        | `if ? > 0 { fire "int" on 1 at 0s }`
+  time       | "Time"       | "2s"       | `let _ = "time" on 1 at ?`
+  text       | "Text"       | `"a"`      | `fire ? on 1 at 0s`
+  bool       | "Bool"       | "true"     | `if ? { fire "bool" on 1 at 0s }`
+}
+
+// How a closure gets an operand: as a parameter `?`, or as part of one.
+table Holder | written: Str | value: Str   | operand: Str {
+  plain      | `?`          | `?`          | `?`
+  tuple      | `(?, Int)`   | `(?, 0)`     | `{ let (first, _) = ?; first }`
+  thunk      | `fn() -> ?`  | `fn() { ? }` | `?()`
+}
+
+fn pick(edit rng: random.Rng, choices: [Str]) -> Text { choices[rng.below(choices.size)] }
+
+// A show that calls a closure, first without its parameters' types and then with them. Operators
+// link the parameters in groups, and a group that isn't of Ints has one use that gives its type.
+// The statements are in any order, and any may be in a closure of its own.
+fn closure_shows(seed: u64) -> (Text, Text) {
+  var rng = random.new(seed), parameters = List<(Text, Text)>(), arguments = List<Text>()
+  var statements = List<Text>()
+  for _ in 0..rng.between(1, 2) {
+    scalar = Scalar.all[rng.below(Scalar.all.size)]
+    var operands = List<Text>()
+    for _ in 0..rng.between(1, 3) {
+      (name, holder) = ("p{parameters.size}", Holder.all[rng.below(Holder.all.size)])
+      parameters.push((name, holder.written.replace("?", scalar.written)))
+      arguments.push(holder.value.replace("?", scalar.value))
+      left = holder.operand.replace("?", name)
+      operands.push(left)
+      right = copy operands[rng.below(operands.size)]
+      operator = pick(edit rng, ["+", "+", "+", "-", "%", "==", "==", "!=", "<", "<=", ">", ">="])
+      operation = pick(edit rng, [
+        "({left} {operator} {right})",
+        "({right} {operator} {left})",
+        "(-{left} {operator} {right})",
+        "fn(inner) \{ inner {operator} {right} }({left})",
+      ])
+
+      statements.push("let _ = {operation}")
+      if operator is "+" | "-" | "%" { operands.push(operation) }
+    }
+
+    if scalar is not :int or rng.chance(0.5) {
+      statements.push(scalar.use.replace("?", operands[rng.below(operands.size)]))
+    }
+  }
+
+  rng.shuffle(edit statements)
+  body = statements.map(line => pick(edit rng, [line, "fn() \{ {line} }()"])).join("; ")
+  show = "show s \{ let f = fn(?) \{ {body} }; f({arguments.join(", ")}) }"
+  bare = parameters.map(((name, _)) => copy name).join(", ")
+  typed = parameters.map(((name, written)) => "{name}: {written}").join(", ")
+  (show.replace("?", bare), show.replace("?", typed))
+}
+
+// Returns whether the closure is well typed.
+fn check_closure(seed: u64) -> Bool {
+  (bare, typed) = closure_shows(seed)
+  if verdict(typed) != "ok" {
+    expect verdict(bare).contains("doesn't work on") and not verdict(bare).contains("Int")
+    return false
+  }
+
+  expect verdict(bare) == "ok"
+  expect compiler.compile(bare).instructions == compiler.compile(typed).instructions
+  expect trial.checked_run(bare) == trial.checked_run(typed)
+  true
+}
+
+test "a closure means the same with its parameters' types left out" (seed: u64) {
+  _ = check_closure(seed)
+}
+
+test "of a fixed set of such closures, plenty are well typed and plenty aren't" {
+  set_time_limit(120s)
+  expect 200 < List.filled_by(1000, seed => check_closure(u64(seed))).count(is_ok => is_ok) < 800
 }
 
 test "calls and names are checked" {
