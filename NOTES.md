@@ -66,9 +66,9 @@
 - Everything is worked out from left to right. `and` and `or` skip what they don't need.
 - Division rounds toward zero, and times are whole milliseconds. A time divided by a time is an Int.
 - `==` and `!=` work on Int, Time, Bool and Text, and `<` on Int and Time.
-- A local closure has just one type. If nothing has yet given a type to a parameter that's used with
-  an operator, it's an Int, unless it's added to or compared with something else. So
-  `fn(a, b) { a + " " + b }` takes Texts, but `fn(a, b) { a + b + " " }` is a mistake.
+- A local closure has just one type. An operand that has no type by its closure's end is an Int, however
+  the closure is called later. If it shares its type with an outer closure's parameter, or a part of one,
+  it has until the end of that closure.
 - Lines end with LF or CR LF. Any other line break, such as a lone CR, is a mistake, even in a comment.
 - A line that starts with `(` or `-` begins a new statement. Any other operator continues the last.
 - A text has no escapes, and can't hold a quote, a line break or a control character.

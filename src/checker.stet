@@ -10,6 +10,14 @@ import ./types { Shape, TypeId, Types }
 // The places of the operators whose operands are texts.
 pub type TextOperators = Set<Size>
 
+// An operator that can't be checked yet, since its operands' one type isn't known. A minus sign has
+// no `operator`.
+data Postponed { at: Size, operator: Operator?, operand: TypeId }
+
+// A function or a closure that's being checked, with a tuple of its parameters' types, and the
+// operators that are to be checked at its end.
+data Body { parameters: TypeId, postponed: List<Postponed> = [] }
+
 type Checker {
   functions: [Function],
   by_name: Map<Text, Size>,
@@ -17,6 +25,7 @@ type Checker {
   locals: Scope<TypeId> = Scope.new(),
   type_variables: Map<Text, TypeId> = Map(),  // those in the current function's signature
   latest: Size = 0,                           // the place of the expression that was last entered
+  bodies: List<Body> = [],                    // those around that expression, outermost first
   text_operators: TextOperators = Set(),
 }
 
@@ -57,8 +66,36 @@ fn Checker.check_body(edit self, parameters: [Parameter], body: Expr, parts: [Ty
     if parameter.name != "_" { @bind(parameter.at, parameter.name, parts[index], mark) }
   }
 
+  @bodies.push(Body { parameters: @types.make(:tuple, copy parts[..parameters.size]) })
   @check(body, parts[parameters.size])
+  @end_body()
   @locals.leave(mark)
+}
+
+fn Checker.postpone(edit self, at: Size, operator: Operator?, operand: TypeId) {
+  @bodies[@bodies.size - 1].postponed.push(Postponed { at, operator, operand })
+}
+
+// Checks the operators that were postponed. An operand whose type still isn't known is an Int,
+// unless an outer closure's parameters share that type, and so the rest of that closure has a say.
+fn Checker.end_body(edit self) {
+  ended = @bodies.pop() else panic("bodies nest")
+  for each in ended.postponed {
+    if @types.shape(each.operand) is :unknown {
+      outer = @bodies.map(body => body.parameters)
+      if @types.find_containing(outer, each.operand) is some(owner) {
+        @bodies[owner].postponed.push(each)
+        continue
+      }
+
+      @agree(each.at, each.operand, @types.make(:int))
+    }
+
+    match each.operator {
+      some(operator) => _ = @check_operator(each.at, operator, each.operand, each.operand)
+      none => @check_sign(each.at, each.operand)
+    }
+  }
 }
 
 fn Checker.bind(edit self, at: Size, name: Str, meaning: TypeId, mark: Size) {
@@ -202,7 +239,7 @@ fn Checker.check(edit self, expr: Expr, expected: TypeId) {
       _ = @check_is(cue, :cue)
       @types.make(:tuple)
     }
-    :negate(operand) => @operand(operand, [:int, :time], "-")
+    :negate(operand) => @negate(operand)
     :invert(operand) => @check_is(operand, :bool)
     :binary(operator, left, right) => @binary(expr.at, operator, left, right)
     :both(left, right) | :either(left, right) => {
@@ -282,12 +319,21 @@ fn Checker.call(edit self, callee: Expr, arguments: [Expr]) -> TypeId {
   parts[arguments.size]
 }
 
-// An operand whose type isn't known yet is taken to be an Int.
-fn Checker.operand(edit self, expr: Expr, allowed: [Shape], spelling: Str) -> TypeId {
-  found = @infer(expr)
-  if @types.shape(found) is :unknown { @agree(expr.at, found, @types.make(:int)) }
-  if allowed.has(@types.shape(found)) { return found }
-  fail Mistake { at: expr.at, message: "`{spelling}` doesn't work on {@types.text(found)}" }
+fn Checker.negate(edit self, operand: Expr) -> TypeId {
+  found = @infer(operand)
+  if @types.shape(found) is :unknown {
+    @postpone(operand.at, none, found)
+  } else {
+    @check_sign(operand.at, found)
+  }
+
+  found
+}
+
+fn Checker.check_sign(self, at: Size, operand: TypeId) {
+  if @types.shape(operand) is not :int | :time {
+    fail Mistake { at, message: "`-` doesn't work on {@types.text(operand)}" }
+  }
 }
 
 // The type that an operator gives, if it works on these operands.
@@ -313,10 +359,16 @@ fn Checker.binary(edit self, at: Size, operator: Operator, left: Expr, right: Ex
   // An operand whose type isn't known yet is like the other, where it has to be, or else an Int.
   for (operand, other) in [(a, b), (b, a)] {
     if @types.shape(operand) is not :unknown { continue }
-    is_free = operator is :multiply | :divide or @types.shape(other) is :unknown
-    @agree(at, operand, if is_free { @types.make(:int) } else { other })
+    @agree(at, operand, if operator is :multiply | :divide { @types.make(:int) } else { other })
   }
 
+  if @types.shape(a) is not :unknown { return @check_operator(at, operator, a, b) }
+  @postpone(at, operator, a)
+  if operator is :add | :subtract | :remainder { a } else { @types.make(:bool) }
+}
+
+// Returns the type of the result.
+fn Checker.check_operator(edit self, at: Size, operator: Operator, a: TypeId, b: TypeId) -> TypeId {
   if @types.shape(a) is :text { @text_operators.add(at) }
   @types.make(result_of(operator, @types.shape(a), @types.shape(b)) else {
     operands = "{@types.text(a)} and {@types.text(b)}"

@@ -119,7 +119,7 @@ test accepted_in {
   `let true = ?`                              => "bool"
 }
 
-test "an operand of no known type is an Int, unless it's added to or compared with something" {
+test "an operand of no known type is an Int, unless its closure needs another type" {
   expect accepted_in(each(`let x = fn(a) { -a }(?)`, `let x = fn(a) { a + a }(?)`)) == "int"
   expect accepted_in("let x = fn(a) \{ {each("a * 1s", "1s * a", "1s / a")} }(?)") == "int"
   expect accepted_in("let x = fn(a) \{ {each("a + 1s", "1s - a", "a < 1s")} }(?)") == "time"
@@ -128,8 +128,30 @@ test "an operand of no known type is an Int, unless it's added to or compared wi
 test "a parameter that's added to a text is a Text, and two that are added together are Ints" {
   expect accepted_in("let x = fn(a) \{ {each(`a + "s"`, `"s" + a`, `a + " " + a`)} }(?)") == "text"
   expect accepted_in("let x = fn(a, b) \{ a + b }(?, ?)") == "int"
-  expect in_show(`let f = fn(a, b) { a + b + "s" }`) == "+ `+` doesn't work on Int and Text"
+  expect accepted_in(`let x = fn(a, b) { a + b + "s" }(?, ?)`) == "text"
   expect in_show(`let x = map(["a"], fn(a) { a + a })`) == "ok"
+}
+
+test "with `*` or `/`, an operand whose type isn't known yet is an Int, whatever comes later" {
+  product = each("t * 2", "2 * t", "t / 2", "(t + t) / 2", "-t * 2")
+  expect in_show("let f = fn(t) \{ let x = {product}; let y: Time = t }")
+    == "t expected Time, but found Int"
+  expect in_show("let f = fn(t) \{ let y: Time = t; let x = {product} }") == "ok"
+}
+
+test "a parameter's type is settled at the end of its own closure, and of no other" {
+  expect accepted_in(`let x = fn(a) { let g = fn() { a + a }; g() + 1s }(?)`) == "time"
+  expect accepted_in(`let x = fn(a) { let g = fn(b) { a + b }; g(1s) }(?)`) == "time"
+  expect accepted_in(`let x = fn(a) { let g = fn(b) { b + b }; g(a) }(?)`) == "int"
+  expect accepted_in(`let x = fn(a) { fn(b) { fn(c) { b + c } }(?) }`) == "int"
+  expect accepted_in(`let x = fn(a) { fn(b) { a == b } }(?)`) == "int"
+}
+
+test "an operator is held to a type that's only found later" {
+  expect in_show(`let f = fn(a, b) { fire a + b }`) == "+ `+` doesn't work on Cue and Cue"
+  expect in_show(`let f = fn(a) { let x = -a ; fire a }`) == "a `-` doesn't work on Cue"
+  expect verdict(`fn f(x: a) { let g = fn(y) { if y == y { y } else { x } } }`)
+    == "== `==` doesn't work on a and a"
 }
 
 // A value of each type that has operators, and a statement which needs `?` to have that type.
@@ -163,8 +185,8 @@ fn closure_shows(seed: u64) -> (Text, Text) {
       parameters.push((name, holder.written.replace("?", scalar.written)))
       arguments.push(holder.value.replace("?", scalar.value))
       left = holder.operand.replace("?", name)
+      right: Text = rng.choice(operands) else left
       operands.push(left)
-      right = copy operands[rng.below(operands.size)]
       operator = pick(edit rng, ["+", "+", "+", "-", "%", "==", "==", "!=", "<", "<=", ">", ">="])
       operation = pick(edit rng, [
         "({left} {operator} {right})",

@@ -126,7 +126,7 @@ pub fn program_with_any_ranges(seed: u64) -> Text {
 }
 
 // A program that leaves the types of most names to be inferred. The checker may refuse it, since it
-// takes an operand that it knows nothing about for an Int.
+// may take an operand for an Int, where only a later call says otherwise.
 pub fn program_without_types(seed: u64) -> Text {
   var generator = Generator { ..Generator.new(seed), omits_types: true }
   write(edit generator)

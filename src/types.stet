@@ -68,18 +68,39 @@ pub fn Types.unify(edit self, left: TypeId, right: TypeId) -> Outcome {
   :same
 }
 
-// Makes an unknown stand for a type, unless that type contains it.
-fn Types.solve(edit self, unknown: TypeId, solution: TypeId) -> Bool {
-  @searches += 1
-  var pending: List<TypeId> = [solution], searched = List<TypeId>()
+// Whether a type contains an unknown. It skips the parts that the current search has been to, and
+// adds the others to `searched`.
+fn Types.search(edit self, whole: TypeId, unknown: TypeId, edit searched: List<TypeId>) -> Bool {
+  var pending: List<TypeId> = [whole]
   while pending.pop() is some(next) {
     id = @solved(next)
-    if id == unknown { return false }
+    if id == unknown { return true }
     if id.rank < unknown.rank or id.last_search == @searches { continue }
     id.last_search = @searches
     searched.push(id)
     pending.extend(id.parts)
   }
+
+  false
+}
+
+// The position of the first of these types that contains an unknown.
+pub fn Types.find_containing(edit self, wholes: [TypeId], unknown: TypeId) -> Size? {
+  @searches += 1
+  var searched = List<TypeId>()
+  sought = @solved(unknown)
+  for position, whole in wholes {
+    if @search(whole, sought, edit searched) { return position }
+  }
+
+  none
+}
+
+// Makes an unknown stand for a type, unless that type contains it.
+fn Types.solve(edit self, unknown: TypeId, solution: TypeId) -> Bool {
+  @searches += 1
+  var searched = List<TypeId>()
+  if @search(solution, unknown, edit searched) { return false }
 
   // These become parts of whatever has the unknown in it.
   for id in searched { id.rank = unknown.rank }

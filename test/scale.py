@@ -62,6 +62,11 @@ def long_programs(count):
         "wide-tuples": "show s { let t = (" + "1, " * 800 + ")\n"
         + lines(lambda n: "let (" * (n % 80 == 0) + "".join(f"x{n}_{i}, " for i in range(10)) + ") = t" * (n % 80 == 79))
         + "}",
+        "late-types": "show s { let f = fn(a) {"
+        + "fn(b) {" * 330
+        + lines(lambda n: "let _ = (a + a, fn(c) { -c })")
+        + "}(1)" * 330
+        + '; fire a on 1 at 0s }; f("e") }',
         "nested-lambdas": "show s {"
         + "".join(f"let a{n} = [];\n" for n in range(count // 2))
         + "fn() {" * 330
