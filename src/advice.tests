@@ -22,3 +22,20 @@ test "the README has a way to fit 3,000 cues in 64K, from a function that's pass
   expect rehearsal(found[0], "grows", 64 << 10).outcome is :out_of_memory(_)
   expect rehearsal(found[0], "steady", 64 << 10).outcome is :finished(cues) and cues.size == 3000
 }
+
+// A show's cues and its peak, with this many rounds.
+fn with_rounds(text: Str, name: Str, rounds: Size) -> (List<(Int, Int, Text)>, Int) {
+  run = rehearsal(text.replace("3000", "{rounds}"), name, 1 << 30)
+  :finished(schedule) = run.outcome else panic("the box stopped")
+  (schedule.map(cue => (cue.time, cue.channel, copy run.effects[cue.effect])), run.meter.peak)
+}
+
+test "each growing loop in the README has a form that fires the same cues, and doesn't grow" {
+  expect examples().size == 7  // the kinds that REVIEWS.md has
+  for text in examples() {
+    (cues, grown) = with_rounds(text, "grows", 3000)
+    expect cues.size >= 3000 and grown > with_rounds(text, "grows", 3).1 + 3000
+    expect with_rounds(text, "steady", 3000) == (cues, with_rounds(text, "steady", 3).1)
+    expect rehearsal(text, "steady", 512).outcome is :finished(_)
+  }
+}
