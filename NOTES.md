@@ -37,8 +37,6 @@
   joined names that it fires come to more than 1 GiB. A name counts once, however often it's fired.
 - There's no limit on steps. A loop that never ends, and neither fires nor keeps anything, runs until
   it's interrupted, with no message, and the shows after it aren't rehearsed.
-- A closure may keep all that it has returned. A million cues from a named function peak at a few
-  hundred bytes, but from one closure at 24 MB.
 - A ring of thousands of functions that pass many closures or cues around, such as 4,000 that pass ten
   closures or twenty cues, may take over a second to compile. In a file that joins texts, a text that's
   passed around costs about as much as a cue, and each cue about half as much again.
