@@ -3,6 +3,7 @@ import ./box/code { Callee, Code, Instruction, Label, Register, Routine }
 import ./regions/inference { Region, Regions }
 import ./regions/placement { Placement }
 import ./steps { Block, Function, Miss, Program, Step, StepId }
+import ./tables { Row }
 
 // A function's routine has the function's own index. Lambdas come after them all.
 pub fn emit(program: Program, inferred: [Regions]) -> Code {
@@ -277,18 +278,54 @@ fn Emitter.step(edit self, id: StepId, step: Step) {
 }
 
 fn Emitter.choose(edit self, step: Step, ending: Ending) {
-  var exits = List<Label>(), can_miss = true
-  for position, block in step.blocks {
-    misses = @block(block, ending)
-    can_miss = not misses.is_empty()
-    is_end = position == step.blocks.size - 1 and not can_miss
-    if ending is not :returned and not is_end { exits.push(@add_jump(:jump(0))) }
-    for jump in misses { @land(jump) }
+  var exits = List<Label>(), can_miss = true, position = 0
+  rows = step.blocks.map(block => tables.row_of(@function, block))
+  for alike in rows.chunks_by(row => row.columns[..]) {
+    table: Size? = if tables.is_table(alike) { @add_table(alike[0].columns) } else { none }
+    for row in alike {
+      if table is some(index) { @add_row(index, row) }
+      misses = @block(step.blocks[position], ending)
+      position += 1
+      can_miss = not misses.is_empty()
+      is_end = position == step.blocks.size and not can_miss
+      if ending is not :returned and not is_end { exits.push(@add_jump(:jump(0))) }
+      for jump in misses { @land(jump) }
+    }
+
+    if table is some(index) { @output.tables[index].otherwise = @here() }
   }
 
   @at = step.at
   if can_miss { @add(:no_match) }
   for jump in exits { @land(jump) }
+}
+
+// Adds a jump by a new table, and returns the table's index. The jump only skips blocks that would
+// miss, and takes no register, so it can't change a schedule or add to a peak.
+fn Emitter.add_table(edit self, columns: [tables.Column]) -> Size {
+  index = @output.tables.size
+  in_frame = columns.map(column => code.Column {
+    register: @frame.values[column.value],
+    fields: column.fields,
+    is_text: column.is_text,
+  })
+
+  @output.tables.push(code.Table { columns: in_frame })
+  @add(:jump_by_table(u32(index)))
+  index
+}
+
+// Aims a row's key at the next instruction, unless an earlier row has that key.
+fn Emitter.add_row(edit self, index: Size, row: Row) {
+  here = @here()
+  edit table = @output.tables[index]
+  _ = table.rows.get_or_insert(row.key, here)
+  for position, word in row.key {
+    if not row.columns[position].is_text { continue }
+    text = @output.texts[word]
+    table.texts[text] = word
+    table.longest_text = max(table.longest_text, text.size)
+  }
 }
 
 fn Emitter.count(edit self, body: Block, from: Register, to: Register) {

@@ -1,5 +1,5 @@
 // Prints the compiled form, so that a designer can see why a value lives as long as it does.
-import ./box/code { Callee, Code, Instruction, Register, Routine }
+import ./box/code { Callee, Code, Instruction, Register, Routine, Table }
 import ./box/memory { word_bytes }
 import ./report
 import ./source { Lines }
@@ -33,6 +33,15 @@ fn callee_text(program: Code, callee: Callee) -> Text {
   }
 }
 
+fn table_text(table: Table) -> Text {
+  columns = table.columns.map(column => {
+    "x{column.register}{column.fields.map(field => "[{field}]").join("")}"
+  })
+
+  rows = table.rows.map((key, label) => "{label} if ({key.map(word => "{word}").join(", ")})")
+  "look up ({columns.join(", ")}), and go to {rows.join(", ")}, or else {table.otherwise}"
+}
+
 fn instruction_text(program: Code, instruction: Instruction, lines: Lines) -> Text {
   match instruction {
     :constant(target, word) => "x{target} = {word}"
@@ -58,6 +67,7 @@ fn instruction_text(program: Code, instruction: Instruction, lines: Lines) -> Te
     :jump_if_zero(value, label) => "go to {label} if x{value} == 0"
     :jump_unless_zero(value, label) => "go to {label} if x{value} != 0"
     :jump_if_less(a, b, label) => "go to {label} if x{a} < x{b}"
+    :jump_by_table(table) => table_text(program.tables[table])
     :call(target, callee, arguments) =>
       "x{target} = {callee_text(program, callee)}({listed(arguments)})"
     :tail_call(callee, arguments) => "return {callee_text(program, callee)}({listed(arguments)})"

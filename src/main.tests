@@ -691,3 +691,35 @@ test "an operator has to work on the type that its closure turns out to need" wi
       == "a.fuse:2:43: `-` doesn't work on Text and Text"
   })
 }
+
+test "the first arm that fits wins and a joined text matches, in a short table or a long one"
+    with scenarios {
+  show = `
+    fn beat(n: Int) -> Time {
+      match n { 7 => 3s, 0 => 0ms, 1 => 480ms, 7 => 9s, 9000000000 => 5s, 2 => 960ms, _ => 6s }
+    }
+
+    fn position(name: Text) -> Int {
+      match name { "red" => 5, "red peony" => 1, "comet" => 2, "red peony" => 4, _ => 3 }
+    }
+
+    show s {
+      for (name, n) in [("red " + "peony", 7), ("comet", 1), ("mine", -1), ("red peony", 9000000000)] {
+        fire name on position(name) at beat(n)
+      }
+    }
+    `
+  var long: Text = show
+  for arm in [`7 => 9s, `, `"red peony" => 4, `] { long = long.replace(arm, arm.repeat(20)) }
+  site = "channel 1..6 pins 2\neffect \"red peony\"\neffect \"comet\"\neffect \"mine\"\n"
+  expected = `
+    ignite,channel,pin,effect,seen
+    480,2,1,"comet",480
+    3000,1,1,"red peony",3000
+    5000,1,2,"red peony",5000
+    6000,3,1,"mine",6000
+    `
+  scripting(each(show, long), site, () => {
+    expect run_script() == CommandResult { stdout: "{expected}\n" }
+  })
+}

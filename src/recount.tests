@@ -136,6 +136,21 @@ fn Recount.resolve(self, callee: Callee, arguments: [Register]) -> (Size, List<I
   }
 }
 
+fn Recount.has_word(self, column: code.Column, wanted: Int) -> Bool {
+  var word = @get(column.register)
+  for field in column.fields { word = @load(word, field) }
+  if column.is_text { @text(word) == @text(wanted) } else { word == wanted }
+}
+
+fn Recount.row_label(self, table: code.Table) -> Size {
+  for key, label in table.rows {
+    fits = List.filled_by(key.size, index => @has_word(table.columns[index], key[index]))
+    if not fits.has(false) { return label }
+  }
+
+  table.otherwise
+}
+
 fn Recount.step(edit self) {
   (program, label) = (@program, @frame().next)
   expect program.routines[@frame().routine].entry <= label < program.routines[@frame().routine].end
@@ -185,6 +200,7 @@ fn Recount.step(edit self) {
     :jump_if_zero(value, to) => if @get(value) == 0 { @frame().next = to }
     :jump_unless_zero(value, to) => if @get(value) != 0 { @frame().next = to }
     :jump_if_less(a, b, to) => if @get(a) < @get(b) { @frame().next = to }
+    :jump_by_table(table) => @frame().next = @row_label(program.tables[table])
     :call(target, callee, arguments) => {
       @frame().answer_in = target
       (routine, words) = @resolve(callee, arguments)

@@ -1,4 +1,7 @@
 import random
+import ./compiler
+import ./listing
+import ./source { Lines }
 import ./trial { checked_run }
 
 // Few enough values that a table often has one twice. The last of each kind is in no table.
@@ -89,7 +92,16 @@ fn check_table(seed: u64) {
 
 test "a random table picks the arm that trying them in turn does" (seed: u64) { check_table(seed) }
 
-test "a fixed set of random tables agree too" {
+test "a fixed set of random tables agree too, and plenty are looked up" {
   set_time_limit(120s)
   for seed in 0..400 { check_table(u64(seed)) }
+  programs = List.filled_by(400, seed => compiler.compile(table_show(u64(seed))))
+  expect programs.count(program => not program.tables.is_empty()) > 200
+}
+
+test "the compiled form lists each key once, with its first arm" {
+  arms = [5, 6, 5, 5, 5, 5, 5, 6].map(n => "(_, {n}) => n,").join("")
+  text = "fn f(n: Int, pair: (Int, Int)) -> Int \{ match pair \{ {arms} } }"
+  expect listing.listing(compiler.compile(text), Lines.new(text))
+    .contains("0  look up (x3[1]), and go to 1 if (5), 6 if (6), or else 41\n")
 }

@@ -30,12 +30,26 @@ pub type Instruction =
   | jump_if_zero(Register, Label)
   | jump_unless_zero(Register, Label)
   | jump_if_less(Register, Register, Label)
+  | jump_by_table(table: u32)
   | call(Register, Callee, arguments: List<Register>)
   | tail_call(Callee, arguments: List<Register>)
   | leave(Register)
   | no_match
 
 pub type Callee = routine(u32) | closure(Register)
+
+// A register's word, or the one that's reached from it by loading each of these fields in turn.
+pub data Column { register: Register, fields: List<Size>, is_text: Bool }
+
+// Where to go for each key, which has a word for each column. A text's word is its index in the
+// code's texts, and `texts` has those in the keys, so that a joined text can be looked up too.
+pub data Table {
+  columns: List<Column>,
+  rows: Map<List<Int>, Label> = Map(),
+  otherwise: Label = 0,
+  texts: Map<Text, Int> = Map(),
+  longest_text: Size = 0,
+}
 
 pub type RoutineKind = function | show | lambda
 
@@ -60,4 +74,5 @@ pub data Code {
   routines: List<Routine> = [],
   regions: List<Region> = [],
   texts: List<Text> = [],
+  tables: List<Table> = [],
 }

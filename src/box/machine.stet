@@ -1,7 +1,7 @@
 // Runs a compiled show on the simulated box.
 import ../source { Mistake }
 import ../syntax { Operator }
-import ./code { Callee, Code, Label, Register }
+import ./code { Callee, Code, Label, Register, Table }
 import ./memory { Memory }
 import ./meter { Meter, Words }
 import ./texts { Texts }
@@ -183,6 +183,7 @@ fn Machine.run(edit self, program: Code, show: Size) {
       :jump_if_zero(value, label) => if @get(value) == 0 { @next = label }
       :jump_unless_zero(value, label) => if @get(value) != 0 { @next = label }
       :jump_if_less(a, b, label) => if @get(a) < @get(b) { @next = label }
+      :jump_by_table(table) => @next = @look_up(program, program.tables[table])
       :call(_, callee, arguments) => {
         routine = @gather_call(program, callee, arguments)
         @enter(program, routine, @next)
@@ -202,6 +203,22 @@ fn Machine.run(edit self, program: Code, show: Size) {
       :no_match => fail Fault.no_match
     }
   }
+}
+
+fn Machine.look_up(edit self, program: Code, table: Table) -> Label {
+  @gathered.clear()
+  for column in table.columns {
+    var word = @get(column.register)
+    for field in column.fields { word = @memory.read(word + field) }
+    if column.is_text {
+      word = Texts { written: program.texts, memory: @memory }.key_word(word, table)
+        else return table.otherwise
+    }
+
+    @gathered.push(word)
+  }
+
+  table.rows.get(@gathered) else table.otherwise
 }
 
 // Gathers what a callee's frame starts with, and returns its routine.

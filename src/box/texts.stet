@@ -1,6 +1,7 @@
 // How the box holds a text. One that's written out is its index in the code's texts. One that's
 // joined is an address, which is higher than any index. There it has its size in bytes, and then
 // those bytes, eight to a word, lowest first and padded with zeros.
+import ./code { Table }
 import ./memory { Memory, word_bytes }
 
 pub data Texts { written: [Text], memory: read Memory }
@@ -31,6 +32,13 @@ fn Texts.have_same_bytes(self, left: Int, right: Int) -> Bool {
   }
 
   true
+}
+
+// The word that a table's keys would have for a text. It's none for a joined text that's in no key.
+pub fn Texts.key_word(self, text: Int, table: Table) -> Int? {
+  if text < @written.size { return text }
+  if @size_of(text) > table.longest_text { return none }  // It may be far too long to copy.
+  table.texts.get(@spelled(text))
 }
 
 // Sets `words` to what's stored for the left text followed by the right.
