@@ -1,11 +1,7 @@
 # Notes
 
 ## Open questions
-- Does a joined text take the box's memory? The ticket doesn't say. It's taken to, since it's a value
-  that the run makes and holds (rules 3 and 4). So a show that joins its names has a higher peak than
-  one that writes them out, and may not fit in a box where that one does.
-- Is 1 GiB of different joined names enough for one schedule? The ticket gives no limit, but with
-  none, a short loop could fill the computer's memory and crash, against rule 6.
+None.
 
 ## Rules that must always hold
 1. No value is read after its arena has gone.
@@ -16,8 +12,8 @@
 4. If I'm told that a show fits in a box, it never held more than the box has.
 5. Memory comes back only when the newest arena or frame is popped, and a pop harms nothing else.
 6. A mistake in my show gets a message that points at it, and never a crash or a wrong schedule.
-7. A few thousand lines compile within a second, and a million cues run in seconds. The one exception
-   is below.
+7. A few thousand lines compile within a second, and a million cues run in seconds. The exceptions
+   are below.
 8. A script has every cue of the schedule exactly once, and no other, and each is seen at its
    scheduled time.
 9. A script never uses a pin twice, breaks a gap, or needs more pins, stock or memory than there is.
@@ -30,6 +26,8 @@
     script.
 
 ## Other rules
+- A joined text takes the box's memory. So a show that joins its names has a higher peak than one that
+  writes them out, and may not fit in a box where that one does.
 - The schedule takes none of the box's memory. `fire` hands a cue to the firing circuit, so a cue
   and its name count only until their arenas are popped. The compiled code, the texts that are written
   out in it and the rig take none either.
@@ -40,6 +38,10 @@
 - A ring of thousands of functions that pass many closures or cues around, such as 4,000 that pass ten
   closures or twenty cues, may take over a second to compile. In a file that joins texts, a text that's
   passed around costs about as much as a cue, and each cue about half as much again.
+- Very wide tuples and parameter lists may take over a second to compile too, such as 4,000 calls that
+  each return 100 joined cues, or 2,000 uses of a function with 2,000 parameters.
+- Arms that aren't a long table, as README.md describes one, are tried in turn. So a million cues that
+  each try thousands of list patterns, or of conditions such as `n < 5`, can take tens of seconds.
 - Every list, tuple, cue, closure and joined text has a region. A number, a time, a Bool or a text
   that's written out has none: it's one word of the value or the frame that holds it. Frames count
   toward the peak.
