@@ -31,7 +31,7 @@ fn with_rounds(text: Str, name: Str, rounds: Size) -> (List<(Int, Int, Text)>, I
 }
 
 test "each growing loop in the README has a form that fires the same cues, and doesn't grow" {
-  expect examples().size == 7  // the kinds that REVIEWS.md has
+  expect examples().size == 7  // so that none is skipped if its layout changes
   for text in examples() {
     (cues, grown) = with_rounds(text, "grows", 3000)
     expect cues.size >= 3000 and grown > with_rounds(text, "grows", 3).1 + 3000

@@ -80,7 +80,7 @@ fn ModelRig.ignition(self, cue: Firing) -> i128 {
   i128(@preroll) + cue.time - (@effects[cue.effect]?.lift else 0)
 }
 
-// The ticket's rules, with each cue held against all those that ignite before it.
+// README.md's rules for a script, with each cue held against all those that ignite before it.
 fn ModelRig.judge(self, schedule: [Firing]) -> (List<Row>, List<(Problem, Row)>) {
   var waiting = copy schedule, rows = List<Row>(), problems = List<(Problem, Row)>()
   while waiting.find_min_by(cue => @ignition(cue)) is some(next) {
