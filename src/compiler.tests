@@ -8,7 +8,7 @@ import ./listing
 import ./source { Lines, Mistake }
 import ./trial
 
-type Verdict = refused(Mistake) | ran | faulted | unfinished | no_show
+type Verdict = refused(Mistake) | no_show | ran(trial.Ending)
 
 fn verdict(text: Str, max_steps: Size? = none) -> Verdict {
   program = compile(text) catch mistake {
@@ -18,14 +18,7 @@ fn verdict(text: Str, max_steps: Size? = none) -> Verdict {
 
   _ = listing.listing(program, Lines.new(text))
   if not program.routines.any(routine => routine.kind is :show) { return :no_show }
-  ending = trial.checked_run(text, max_steps)
-  if ending == "unfinished" {
-    :unfinished
-  } else if ending.ends_with(" cues") {
-    :ran
-  } else {
-    :faulted
-  }
+  :ran(trial.checked_run(text, max_steps))
 }
 
 fn slip_verdict(seed: u64) -> Verdict {
@@ -41,13 +34,13 @@ fn slip_verdict(seed: u64) -> Verdict {
 }
 
 test "a value of nearly the right type is reported on its own line, or does no harm" (seed: u64) {
-  expect slip_verdict(seed) is :refused(_) | :ran | :faulted
+  expect slip_verdict(seed) is :refused(_) | :ran(:fired(_) | :faulted(_))
 }
 
 test "most of a fixed set of such slips are refused" {
   set_time_limit(120s)
   verdicts = List.filled_by(600, seed => slip_verdict(u64(seed)))
-  expect verdicts.all(each => each is :refused(_) | :ran | :faulted)
+  expect verdicts.all(each => each is :refused(_) | :ran(:fired(_) | :faulted(_)))
   expect verdicts.count(each => each is :refused(_)) > 540
 }
 
@@ -56,7 +49,7 @@ fn check_arms(seed: u64, kind: BadArm) -> Bool {
   text = generator.program_with_bad_arms(seed, kind)
   found = verdict(text)
   tab = text.find('\t') else {
-    expect found is :ran
+    expect found is :ran(:fired(_))
     return false
   }
 
@@ -77,18 +70,18 @@ test "of a fixed set of such programs, plenty have a bad arm and plenty don't" {
 }
 
 test "a program whose types are inferred runs as the plain interpreter does" (seed: u64) {
-  expect verdict(generator.program_without_types(seed)) is :refused(_) | :ran
+  expect verdict(generator.program_without_types(seed)) is :refused(_) | :ran(:fired(_))
 }
 
 test "a random program that takes over 100,000 steps is run to its end" {
-  expect verdict(generator.program_without_types(4674362211713399397)) is :ran
+  expect verdict(generator.program_without_types(4674362211713399397)) is :ran(:fired(_))
 }
 
 test "most of a fixed set of programs whose types are inferred are accepted" {
   set_time_limit(120s)
   verdicts = List.filled_by(200, seed => verdict(generator.program_without_types(u64(seed))))
-  expect verdicts.all(each => each is :refused(_) | :ran)
-  expect verdicts.count(each => each is :ran) > 100
+  expect verdicts.all(each => each is :refused(_) | :ran(:fired(_)))
+  expect verdicts.count(each => each is :ran(:fired(_))) > 100
 }
 
 // Words that are easily written for one another.
@@ -161,7 +154,7 @@ test "of a fixed set of mistyped programs, plenty are refused, plenty run and so
   set_time_limit(120s)
   verdicts = List.filled_by(1000, seed => typo_verdict(u64(seed)))
   expect verdicts.count(each => each is :refused(_)) > 300
-  expect verdicts.count(each => each is :ran) > 200
-  expect verdicts.count(each => each is :faulted) > 2
-  expect verdicts.count(each => each is :unfinished) < 20
+  expect verdicts.count(each => each is :ran(:fired(_))) > 200
+  expect verdicts.count(each => each is :ran(:faulted(_))) > 2
+  expect verdicts.count(each => each is :ran(:unfinished)) < 20
 }

@@ -87,7 +87,7 @@ fn table_show(seed: u64) -> Text {
 
 fn check_table(seed: u64) {
   ending = checked_run(table_show(seed))
-  expect ending.ends_with(" cues") or ending == "no pattern here matches the value"
+  expect ending is :fired(_) or ending == :faulted("no pattern here matches the value")
 }
 
 test "a random table picks the arm that trying them in turn does" (seed: u64) { check_table(seed) }

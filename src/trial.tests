@@ -13,24 +13,26 @@ pub fn last_show(program: Code) -> Size {
   program.routines.find_last_where(routine => routine.kind is :show) else panic("there's no show")
 }
 
+pub type Ending = fired(cues: Size) | faulted(message: Text) | too_big | unfinished
+
 // Runs the last show in a text, and checks it against the plain interpreter and the rules about
-// memory. Returns how many cues it fired, or what stopped it. The box isn't tried on a show that
-// takes the plain interpreter more than `max_steps`, since that one may never end. If a show joins
-// a text of more than `max_text_bytes`, it mustn't fit in a box of that size.
-pub fn checked_run(text: Str, max_steps: Size? = none, max_text_bytes: Size? = none) -> Text {
+// memory. A show that takes the plain interpreter more than `max_steps` is `unfinished`, and isn't
+// tried on the box, since it may never end. One that joins a text of more than `max_text_bytes` is
+// `too_big`, and mustn't fit in a box of that size.
+pub fn checked_run(text: Str, max_steps: Size? = none, max_text_bytes: Size? = none) -> Ending {
   program = compiler.compile(text)
   show = last_show(program)
   expected = match plain.ending_of(text, max_steps, max_text_bytes) {
     :finished(schedule) => schedule
-    :unfinished => return "unfinished"
+    :unfinished => return :unfinished
     :text_too_long => {
       box_bytes = max_text_bytes else panic("no text is too long")
       expect rehearse(program, show, box_bytes / 8).outcome is :out_of_memory(_)
-      return "too big"
+      return :too_big
     }
     :faulted(mistake) => {
       expect rehearse(program, show, memory.max_words).outcome == :faulted(mistake)
-      return mistake.message
+      return :faulted(mistake.message)
     }
   }
 
@@ -51,7 +53,7 @@ pub fn checked_run(text: Str, max_steps: Size? = none, max_text_bytes: Size? = n
   check_rows(program, text, run.meter, 8 * memory.max_words)
   half = run.meter.peak / 2
   check_rows(program, text, rehearse(program, show, half).meter, 8 * half)
-  "{schedule.size} cues"
+  :fired(schedule.size)
 }
 
 fn check_rows(program: Code, text: Str, meter: Meter, box_bytes: Int) {

@@ -2,7 +2,7 @@ import ../compiler
 import ../generator
 import ../plain
 import ../report
-import ../trial { checked_run, last_show }
+import ../trial { Ending, checked_run, last_show }
 
 fn peak_words(text: Str) -> Int {
   program = compiler.compile(text)
@@ -22,23 +22,23 @@ const lists = `
   fn ping(n: Int) { fire "ping" on n at 0s }
   `
 
-fn in_show(body: Str) -> Text { checked_run("{lists}\nshow s \{ {body} }") }
+fn in_show(body: Str) -> Ending { checked_run("{lists}\nshow s \{ {body} }") }
 
 test "lists, loops and recursion fire what the plain interpreter does" {
   expect in_show(`for c in map(upto(5), fn(n) { "a" on n at 9s - n % 2 * 1s }) { fire c }`)
-    == "5 cues"
+    == :fired(5)
   expect in_show(`for i in -2..2 { for (a, b) in [(i, "x"), (9, "y")] { fire b on a * a at 0s } }`)
-    == "8 cues"
-  expect in_show(`for i in 3..3 { ping(i) }; for i in [] { ping(i) }`) == "0 cues"
+    == :fired(8)
+  expect in_show(`for i in 3..3 { ping(i) }; for i in [] { ping(i) }`) == :fired(0)
   expect in_show(`if false and 1 / 0 == 0 { ping(1) } else if true or 1 / 0 == 0 { ping(2) }`)
-    == "1 cues"
+    == :fired(1)
 }
 
 // Returns the numbers that a show's body passes to `note`, in order.
 fn noted(body: Str) -> Text {
   note = `fn note(n: Int, value: a) -> a { fire "note" on n at 0s; value }`
   text = "{note} fn two(a: Int, b: Int) \{} show s \{ {body} }"
-  expect checked_run(text).ends_with(" cues")
+  expect checked_run(text) is :fired(_)
   plain.schedule_of(text).map(cue => "{cue.1}").join(" ")
 }
 
@@ -61,41 +61,41 @@ test "everything is worked out once, from left to right" {
 }
 
 test "a closure can read what it captured after its maker has returned" {
-  expect in_show(`let add = adder(4); let other = upto(9); ping(add(sum(other)))`) == "1 cues"
+  expect in_show(`let add = adder(4); let other = upto(9); ping(add(sum(other)))`) == :fired(1)
   expect in_show(
     `let f = chain(chain(upto, sum), adder(3)); for _ in map([1, 2], chain(f, ping)) {}`
-  ) == "2 cues"
+  ) == :fired(2)
   expect in_show(`let f = { let n = 2; fn() { fn() { upto(n) } } }; ping(sum(f()()) + sum(f()()))`)
-    == "1 cues"
+    == :fired(1)
 }
 
 test "a branch that misses pops the arenas that it opened" {
   expect in_show(`let e = []; let f = fn(a) { sum(if true { a } else { e }) }; ping(f([1]))`)
-    == "1 cues"
-  expect in_show(`match [] { [1, ..r] => ping(sum([1, ..r])), _ => ping(0) }`) == "1 cues"
+    == :fired(1)
+  expect in_show(`match [] { [1, ..r] => ping(sum([1, ..r])), _ => ping(0) }`) == :fired(1)
   expect in_show(
     `let e = []; if sum([1, ..e]) == 0 { ping(sum([2, ..e])) } else { ping(3) }; ping(4)`
-  ) == "2 cues"
+  ) == :fired(2)
 }
 
 test "a fault stops the show where the plain interpreter does" {
-  expect in_show(`ping(1 % 0)`) == "this divides by zero"
-  expect in_show(`ping(9223372036854775807 + 1)`) == "this number doesn't fit in 64 bits"
+  expect in_show(`ping(1 % 0)`) == :faulted("this divides by zero")
+  expect in_show(`ping(9223372036854775807 + 1)`) == :faulted("this number doesn't fit in 64 bits")
   expect in_show(`let low = -9223372036854775807 - 1; ping(low % -1); ping(low / -1)`)
-    == "this number doesn't fit in 64 bits"
-  expect in_show(`ping(-1)`) == "this fires a cue on a channel below 0"
-  expect in_show(`fire "a" on 0 at -1ms`) == "this fires a cue before the show starts"
+    == :faulted("this number doesn't fit in 64 bits")
+  expect in_show(`ping(-1)`) == :faulted("this fires a cue on a channel below 0")
+  expect in_show(`fire "a" on 0 at -1ms`) == :faulted("this fires a cue before the show starts")
   expect in_show(each(`let [x] = upto(2)`, `match 1 { 2 => () }`, `match 1 {}`, `for 1 in 1..3 {}`))
-    == "no pattern here matches the value"
+    == :faulted("no pattern here matches the value")
 }
 
-const backward = "this range ends below its start, and ranges only count up"
+const backward: Ending = :faulted("this range ends below its start, and ranges only count up")
 
 test "a range fires a cue for each step between its ends, or else stops the show" {
   for from in -3..=3 {
     for to in -3..=3 {
       expect in_show("for _ in {from}..{to} \{ ping(1) }")
-        == if from <= to { "{to - from} cues" } else { backward }
+        == if from <= to { :fired(to - from) } else { backward }
     }
   }
 }
@@ -103,13 +103,13 @@ test "a range fires a cue for each step between its ends, or else stops the show
 test "a range's ends can be further apart than 64 bits hold" {
   ends = "let (low, high) = (-9223372036854775807 - 1, 9223372036854775807)"
   expect in_show("{ends}; for _ in high..low \{}") == backward
-  expect in_show("{ends}; for _ in low..high \{ ping(1 / 0) }") == "this divides by zero"
-  expect in_show("{ends}; for _ in {each("low..low", "high..high")} \{ ping(1) }") == "0 cues"
+  expect in_show("{ends}; for _ in low..high \{ ping(1 / 0) }") == :faulted("this divides by zero")
+  expect in_show("{ends}; for _ in {each("low..low", "high..high")} \{ ping(1) }") == :fired(0)
 }
 
-fn run_with_any_ranges(seed: u64) -> Text {
+fn run_with_any_ranges(seed: u64) -> Ending {
   ending = checked_run(generator.program_with_any_ranges(seed))
-  expect ending.ends_with(" cues") or ending == backward
+  expect ending is :fired(_) or ending == backward
   ending
 }
 
@@ -143,7 +143,7 @@ test "every operator works on just the types that it should, and agrees at the e
         for firing in firings {
           text = "show s \{ let x = {a} {operator.spelling} {b}; {firing} }"
           _ = compiler.compile(text) catch _ { continue }
-          expect checked_run(text) != "unfinished"
+          expect checked_run(text) is not :unfinished
           accepted += 1
         }
       }
@@ -191,7 +191,7 @@ test "a last call gives up its frame, though a later branch uses the function's 
 test "a random loop of last calls takes no more memory as it goes on" (seed: u64) {
   has_joins = each(false, true)
   short = generator.loop_program(seed, 2, has_joins)
-  expect checked_run(short).ends_with(" cues")
+  expect checked_run(short) is :fired(_)
   expect peak_words(generator.loop_program(seed, 20, has_joins)) == peak_words(short)
 }
 
@@ -236,14 +236,15 @@ test "a show is stopped at the `fire` whose joined name the schedule has no room
 test "a random program fires what the plain interpreter does, and reads nothing that has gone" (
   seed: u64,
 ) {
-  expect checked_run(generator.program(seed)).ends_with(" cues")
+  expect checked_run(generator.program(seed)) is :fired(_)
 }
 
 test "a fixed set of random programs agree too, and fire plenty of cues" {
   set_time_limit(120s)
   var cues = 0
   for seed in 0..600 {
-    cues += checked_run(generator.program(u64(seed))).cut(' ').0.to_int() else panic("a fault")
+    :fired(count) = checked_run(generator.program(u64(seed))) else panic("a fault")
+    cues += count
   }
 
   expect cues > 6000
@@ -251,7 +252,7 @@ test "a fixed set of random programs agree too, and fire plenty of cues" {
 
 test "the sample finale fires the same cues either way, and streaming holds far less" {
   planned = finale.replace("show streamed", "fn streamed()")
-  expect checked_run(finale) == "496 cues" and checked_run(planned) == "496 cues"
+  expect checked_run(finale) == :fired(496) and checked_run(planned) == :fired(496)
   expect plain.schedule_of(finale).sorted() == plain.schedule_of(planned).sorted()
   expect peak_words(finale) * 5 < peak_words(planned)
 }
@@ -302,7 +303,7 @@ test "a joined text lasts for as long as anything can read it" {
     `tail("red", 20)`,
   )
 
-  expect checked_run("{lists}\n{makers}\nshow s \{ {body} }") == "1 cues"
+  expect checked_run("{lists}\n{makers}\nshow s \{ {body} }") == :fired(1)
 }
 
 test "a loop that joins texts and keeps none takes no more memory as it goes on" {
@@ -319,17 +320,16 @@ test "a text that doubles forever runs out of the box's memory, at its `+`" {
 }
 
 // A few of these programs multiply a text's length again and again, far past any box's size.
-fn run_with_joins(seed: u64) -> Text {
+fn run_with_joins(seed: u64) -> Ending {
   checked_run(generator.program_with_joins(seed), max_text_bytes: 1 << 20)
 }
 
 test "a random program that joins texts fires what the plain interpreter does" (seed: u64) {
-  ending = run_with_joins(seed)
-  expect ending.ends_with(" cues") or ending == "too big"
+  expect run_with_joins(seed) is :fired(_) | :too_big
 }
 
 test "a random program whose texts grow to gigabytes is said not to fit" {
-  expect run_with_joins(17985754121286462627) == "too big"
+  expect run_with_joins(17985754121286462627) is :too_big
 }
 
 test "a fixed set of programs that join texts agree too, and fire plenty of joined names" {
@@ -337,7 +337,7 @@ test "a fixed set of programs that join texts agree too, and fire plenty of join
   var joined_names = 0
   for seed in 0..400 {
     text = generator.program_with_joins(u64(seed))
-    expect checked_run(text).ends_with(" cues")
+    expect checked_run(text) is :fired(_)
     joined_names += plain.schedule_of(text).count(cue => not text.contains("\"{cue.2}\""))
   }
 
