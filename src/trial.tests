@@ -1,6 +1,6 @@
 // Runs a program on the box, and holds the run against everything that can judge it.
 import ./box/code { Code }
-import ./box/machine { rehearse }
+import ./box/machine { Rehearsal, rehearse }
 import ./box/memory
 import ./box/meter { Meter }
 import ./compiler
@@ -11,6 +11,38 @@ import ./source { Lines }
 
 pub fn last_show(program: Code) -> Size {
   program.routines.find_last_where(routine => routine.kind is :show) else panic("there's no show")
+}
+
+// A text's code, and the rehearsal of one of its shows.
+pub data Run { text: Text, program: Code, rehearsal: Rehearsal }
+
+// Rehearses the show with this name, or else the last, and checks nothing.
+pub fn run_of(text: Str, name: Str? = none, box_bytes: Size = 1 << 30) -> Run {
+  program = compiler.compile(text)
+  show = if name is some(wanted) {
+    program.routines.find_where(routine => routine.name == wanted) else panic("no such show")
+  } else {
+    last_show(program)
+  }
+
+  rehearsal = rehearse(program, show, box_bytes / 8)
+  Run { text, program, rehearsal }
+}
+
+// Each cue's time, channel and name. The show has to have finished.
+pub fn Run.cues(self) -> List<(Int, Int, Text)> {
+  :finished(schedule) = @rehearsal.outcome else panic("the box stopped")
+  schedule.map(cue => (cue.time, cue.channel, copy @rehearsal.effects[cue.effect]))
+}
+
+// The show has to have finished.
+pub fn Run.peak_words(self) -> Int {
+  expect @rehearsal.outcome is :finished(_)
+  @rehearsal.meter.peak
+}
+
+pub fn Run.breakdown(self) -> Text {
+  report.breakdown(@program, @rehearsal.meter, Lines.new(@text))
 }
 
 pub type Ending = fired(cues: Size) | faulted(message: Text) | too_big | unfinished

@@ -1,15 +1,7 @@
 import ../compiler
 import ../generator
 import ../plain
-import ../report
-import ../trial { Ending, checked_run, last_show }
-
-fn peak_words(text: Str) -> Int {
-  program = compiler.compile(text)
-  run = rehearse(program, last_show(program), memory.max_words)
-  expect run.outcome is :finished(_)
-  run.meter.peak
-}
+import ../trial { Ending, checked_run, run_of }
 
 const finale: Str = embed "../../shows/finale.fuse"
 
@@ -157,13 +149,13 @@ test "every operator works on just the types that it should, and agrees at the e
 
 test "a peak is the frames, the arenas' headers and the values" {
   // The frame has a header of 2 and 5 registers. The arena has a header of 2, and a cue is 3.
-  expect peak_words(`show s { fire "a" on 1 at 0s }`) == 7 + 2 + 3
+  expect run_of(`show s { fire "a" on 1 at 0s }`).peak_words() == 7 + 2 + 3
 
   // Each further item is a cell of 2 words and a cue of 3.
   grown = `fn more(n: Int, cs: [Cue]) -> [Cue] { if n == 0 { cs } else { more(n - 1, ["a" on n at 0s, ..cs]) } }`
   (small, large) = (
-    peak_words("{grown} show s \{ let x = more(1, []) }"),
-    peak_words("{grown} show s \{ let x = more(101, []) }"),
+    run_of("{grown} show s \{ let x = more(1, []) }").peak_words(),
+    run_of("{grown} show s \{ let x = more(101, []) }").peak_words(),
   )
   expect large - small == 100 * 5
 }
@@ -173,8 +165,8 @@ test "a loop or a tail call that keeps nothing takes no more memory as it goes o
     `show s { for i in 0..N { ping(sum(upto(9))) } }`,
     `fn go(n: Int) { let xs = upto(9); if sum(xs) * n > 0 { ping(sum(xs)); go(n - 1) } } show s { go(N) }`,
   )
-  expect peak_words(lists + "\n" + text.replace("N", "2"))
-    == peak_words(lists + "\n" + text.replace("N", "500"))
+  expect run_of(lists + "\n" + text.replace("N", "2")).peak_words()
+    == run_of(lists + "\n" + text.replace("N", "500")).peak_words()
 }
 
 test "a last call gives up its frame, though a later branch uses the function's arena" {
@@ -185,14 +177,15 @@ test "a last call gives up its frame, though a later branch uses the function's 
     }
     show s { strobe(1000) }
     `
-  expect peak_words(text) == 8 + 2 + 3
+  expect run_of(text).peak_words() == 8 + 2 + 3
 }
 
 test "a random loop of last calls takes no more memory as it goes on" (seed: u64) {
   has_joins = each(false, true)
   short = generator.loop_program(seed, 2, has_joins)
   expect checked_run(short) is :fired(_)
-  expect peak_words(generator.loop_program(seed, 20, has_joins)) == peak_words(short)
+  expect run_of(generator.loop_program(seed, 20, has_joins)).peak_words()
+    == run_of(short).peak_words()
 }
 
 test "each level of a recursion frees the list that the level below gave it" {
@@ -202,7 +195,7 @@ test "each level of a recursion frees the list that the level below gave it" {
     fn again(n: Int) -> [Int] { if n == 0 { upto(200) } else { shift(again(n - 1)) } }
     show s { ping(sum(again(200))) }
     `
-  expect peak_words("{lists}\n{text}") < 200 * 200 * 2 / 10
+  expect run_of("{lists}\n{text}").peak_words() < 200 * 200 * 2 / 10
 }
 
 test "a recursion that never ends runs out of the box's memory" {
@@ -254,7 +247,7 @@ test "the sample finale fires the same cues either way, and streaming holds far 
   planned = finale.replace("show streamed", "fn streamed()")
   expect checked_run(finale) == :fired(496) and checked_run(planned) == :fired(496)
   expect plain.schedule_of(finale).sorted() == plain.schedule_of(planned).sorted()
-  expect peak_words(finale) * 5 < peak_words(planned)
+  expect run_of(finale).peak_words() * 5 < run_of(planned).peak_words()
 }
 
 test "a joined name outlasts its arena, and is the same effect as one that's written out" {
@@ -311,7 +304,8 @@ test "a loop that joins texts and keeps none takes no more memory as it goes on"
     `show s { for i in 0..N { fire "red" + " " + "peony" on i at 0s } }`,
     `fn go(n: Int, color: Text) { fire color + "!" on n at 0s; if n > 0 { go(n - 1, color) } } show s { go(N, "r" + "ed") }`,
   )
-  expect peak_words(text.replace("N", "2")) == peak_words(text.replace("N", "500"))
+  expect run_of(text.replace("N", "2")).peak_words()
+    == run_of(text.replace("N", "500")).peak_words()
 }
 
 test "a text that doubles forever runs out of the box's memory, at its `+`" {
@@ -344,26 +338,12 @@ test "a fixed set of programs that join texts agree too, and fire plenty of join
   expect joined_names > 1000
 }
 
-// The named schedule of a text's last show.
-fn cues_of(text: Str) -> List<(Int, Int, Text)> {
-  program = compiler.compile(text)
-  run = rehearse(program, last_show(program), memory.max_words)
-  :finished(schedule) = run.outcome else panic("the box stopped")
-  schedule.map(cue => (cue.time, cue.channel, copy run.effects[cue.effect]))
-}
-
 test "a show that joins its names fires the same cues as one that writes them out" (seed: u64) {
   (written, joined) = (generator.program(seed), generator.program_with_split_names(seed))
-  expect joined.contains(`" + "`) and cues_of(joined) == cues_of(written)
-}
-
-fn breakdown_of(text: Str) -> Text {
-  program = compiler.compile(text)
-  run = rehearse(program, last_show(program), memory.max_words)
-  report.breakdown(program, run.meter, source.Lines.new(text))
+  expect joined.contains(`" + "`) and run_of(joined).cues() == run_of(written).cues()
 }
 
 test "a show that joins nothing holds the same, though its file joins texts elsewhere" (seed: u64) {
   text = generator.program(seed)
-  expect breakdown_of(text + `fn joins() -> Text { "a" + "b" }`) == breakdown_of(text)
+  expect run_of(text + `fn joins() -> Text { "a" + "b" }`).breakdown() == run_of(text).breakdown()
 }
