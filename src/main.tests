@@ -7,22 +7,33 @@ import ./trial
 
 const opener: Str = embed "../shows/opener.fuse"
 
-// Runs a test's commands on a machine where the file a.fuse holds `text`.
-fn with_file(text: Str, scene: fn()) {
-  scenarios.run(main, autostart: false, files: [("a.fuse", text)], scene)
+// Runs a test's commands on a machine where show.fuse holds `show`, and site.rig holds `site`.
+fn with_files(show: Str, site: Str = "", scene: fn()) {
+  scenarios.run(main, autostart: false, files: [("show.fuse", show), ("site.rig", site)], scene)
+}
+
+// Runs `script show.fuse --rig site.rig`, with any more options.
+fn run_script(options: Str = "") -> CommandResult {
+  run_command("script show.fuse --rig site.rig {options}".trim_end())
+}
+
+// The first line of the message from a command that finds a mistake, and prints nothing else.
+fn complaint(run: CommandResult) -> Text {
+  expect run.exit_code == 1 and run.stdout == ""
+  run.stderr.cut('\n').0
 }
 
 test "a mistake is shown in its line" with scenarios {
-  with_file("show a \{\n  fire $\n}\n", () => {
-    expect run_command("check a.fuse") == CommandResult {
+  with_files("show a \{\n  fire $\n}\n", () => {
+    expect run_command("check show.fuse") == CommandResult {
       exit_code: 1,
-      stderr: "a.fuse:2:8: this character means nothing here\n    fire $\n         ^\n",
+      stderr: "show.fuse:2:8: this character means nothing here\n    fire $\n         ^\n",
     }
   })
 }
 
 test "a file that can't be read exits with 2" with scenarios {
-  with_file("", () => {
+  with_files("", () => {
     expect run_command("check x")
       == CommandResult { exit_code: 2, stderr: "fuse: \"x\": no such file or folder\n" }
   })
@@ -48,10 +59,10 @@ test "a rehearsal prints the schedule, and the peak by region" with scenarios {
 
     opener fires 5 cues, the last at 0:01.500. Its peak memory is 680 bytes.
     `
-  with_file(opener, () => {
-    expect run_command("rehearse a.fuse") == CommandResult { stdout: "{expected}\n" }
-    expect not run_command("rehearse a.fuse --summary").stdout.contains("gold comet")
-    expect run_command("check a.fuse") == CommandResult {}
+  with_files(opener, () => {
+    expect run_command("rehearse show.fuse") == CommandResult { stdout: "{expected}\n" }
+    expect not run_command("rehearse show.fuse --summary").stdout.contains("gold comet")
+    expect run_command("check show.fuse") == CommandResult {}
   })
 }
 
@@ -61,8 +72,8 @@ test "a random show prints the plain interpreter's schedule and the second count
   (program, schedule) = (compiler.compile(text), plain.schedule_of(text))
   rows = recount.rows(program, trial.last_show(program), 1 << 30, text)
   peak = rows.sum(row => row.at_peak)
-  with_file(text, () => {
-    run = run_command("rehearse a.fuse --memory {peak}")
+  with_files(text, () => {
+    run = run_command("rehearse show.fuse --memory {peak}")
     expect run.exit_code == 0 and run.stderr == ""
     parts = run.stdout.split_text("\n\n").list()
     expect parts.size == if schedule.is_empty() { 3 } else { 4 }
@@ -76,20 +87,20 @@ test "a random show prints the plain interpreter's schedule and the second count
     trial.check_table(parts[parts.size - 2], rows)
     expect parts[parts.size - 1].starts_with("s fires {schedule.size.with_commas()} cue")
     expect parts[parts.size - 1].ends_with("Its peak memory is {peak.with_commas()} bytes.\n")
-    expect run_command("rehearse a.fuse --memory {peak - 1}").exit_code == 3
+    expect run_command("rehearse show.fuse --memory {peak - 1}").exit_code == 3
   })
 }
 
 test "a show fits in a box of its peak, and not in a byte less" with scenarios {
-  with_file(opener, () => {
-    expect run_command("rehearse a.fuse --memory 680").exit_code == 0
-    refused = run_command("rehearse a.fuse --memory 679")
+  with_files(opener, () => {
+    expect run_command("rehearse show.fuse --memory 680").exit_code == 0
+    refused = run_command("rehearse show.fuse --memory 679")
     expect refused.exit_code == 3 and not refused.stdout.contains("gold comet")
     expect refused.stderr.starts_with(
-      "a.fuse:5:36: opener doesn't fit in 679 bytes, and runs out here"
+      "show.fuse:5:36: opener doesn't fit in 679 bytes, and runs out here"
     )
-    expect run_command("rehearse a.fuse --memory 4G").exit_code == 0
-    expect run_command("rehearse a.fuse --memory={each("4097M", "-1", "lots")}").exit_code == 2
+    expect run_command("rehearse show.fuse --memory 4G").exit_code == 0
+    expect run_command("rehearse show.fuse --memory={each("4097M", "-1", "lots")}").exit_code == 2
   })
 }
 
@@ -100,20 +111,20 @@ test "each show has a box of its own, and one that fails doesn't stop the rest" 
     show endless { let n = f() }
     show fine { fire "c" on 1 at 0s }
     `
-  with_file(text, () => {
-    all = run_command("rehearse a.fuse --memory 1K")
-    expect all.exit_code == 1 and all.stderr.starts_with("a.fuse:1:50: this divides by zero\n")
+  with_files(text, () => {
+    all = run_command("rehearse show.fuse --memory 1K")
+    expect all.exit_code == 1 and all.stderr.starts_with("show.fuse:1:50: this divides by zero\n")
     expect all.stdout.starts_with("show broken\n\nbroken was stopped by a mistake.\n\nshow endless")
-    alone = run_command("rehearse a.fuse --show fine")
+    alone = run_command("rehearse show.fuse --show fine")
     expect alone.exit_code == 0 and all.stdout.ends_with("\n\n{alone.stdout}")
-    expect run_command("rehearse a.fuse --show f")
+    expect run_command("rehearse show.fuse --show f")
       == CommandResult { exit_code: 2, stderr: "fuse: there's no show named f\n" }
   })
 }
 
 test "a file with no show has nothing to rehearse" with scenarios {
-  with_file("", () => {
-    expect run_command("rehearse a.fuse")
+  with_files("", () => {
+    expect run_command("rehearse show.fuse")
       == CommandResult { exit_code: 1, stderr: "fuse: this file has no show\n" }
   })
 }
@@ -159,15 +170,15 @@ test "explain shows each function's regions, and where arenas are pushed and pop
          6  x7 = store (x5, x6, x8) in x4
          7  return x7
     `
-  with_file(text, () => {
-    expect run_command("explain a.fuse") == CommandResult { stdout: "{expected}\n" }
+  with_files(text, () => {
+    expect run_command("explain show.fuse") == CommandResult { stdout: "{expected}\n" }
   })
 }
 
 test "a byte-order mark isn't part of the first line" with scenarios {
-  with_file("\u{feff}show $", () => {
-    expect run_command("check a.fuse").stderr
-      == "a.fuse:1:6: this character means nothing here\n  show $\n       ^\n"
+  with_files("\u{feff}show $", () => {
+    expect run_command("check show.fuse").stderr
+      == "show.fuse:1:6: this character means nothing here\n  show $\n       ^\n"
   })
 }
 
@@ -176,19 +187,10 @@ test "a region that holds what a closure captured says so" with scenarios {
     fn plan() -> fn() { let cues = ["a" on 1 at 0s]; fn() { for cue in cues { fire cue } } }
     show s { plan()() }
     `
-  with_file(text, () => {
-    expect run_command("rehearse a.fuse").stdout
+  with_files(text, () => {
+    expect run_command("rehearse show.fuse").stdout
       .contains(" 72  r1: closures and captured values from plan, in s at 2:10\n")
   })
-}
-
-// Runs `script show.fuse --rig site.rig` with more options, on a machine that has those files.
-fn scripting(show: Str, site: Str, scene: fn()) {
-  scenarios.run(main, autostart: false, files: [("show.fuse", show), ("site.rig", site)], scene)
-}
-
-fn run_script(options: Str = "") -> CommandResult {
-  run_command("script show.fuse --rig site.rig {options}".trim_end())
 }
 
 const lake = `
@@ -211,14 +213,14 @@ test "a script is in order of ignition, and --memory overrides the rig's" with s
     3500,3,1,"gold comet",500
     3750,4,1,"gold comet",750
     `
-  scripting(opener, "memory 512\n{lake}\n", () => {
+  with_files(opener, "memory 512\n{lake}\n", () => {
     expect run_script("--memory 680") == CommandResult { stdout: "{expected}\n" }
     expect run_script().exit_code == 3
   })
 }
 
 test "--pull lists what to take from the store" with scenarios {
-  scripting(opener, each("", "\u{feff}") + lake, () => {
+  with_files(opener, each("", "\u{feff}") + lake, () => {
     expect run_script("--pull") == CommandResult {
       stdout: "effect,used,left\n\"red peony\",1,39\n\"blue mine\",0,6\n\"gold comet\",4,\n",
     }
@@ -251,7 +253,7 @@ test "one of several shows is scripted, and has to be chosen" with scenarios {
     1000,5,1,"mine",1000
     1000,7,3,"willow, gold",3000
     `
-  scripting(show, "{site}\n".replace("\n", "\r\n"), () => {
+  with_files(show, "{site}\n".replace("\n", "\r\n"), () => {
     expect run_script("--show tight") == CommandResult { stdout: "{expected}\n" }
     expect run_script() == CommandResult {
       exit_code: 2,
@@ -261,7 +263,7 @@ test "one of several shows is scripted, and has to be chosen" with scenarios {
 }
 
 test "a show with no cues has a script with no rows" with scenarios {
-  scripting("show quiet \{}", "", () => {
+  with_files("show quiet \{}", "", () => {
     expect run_script() == CommandResult { stdout: "ignite,channel,pin,effect,seen\n" }
   })
 }
@@ -279,7 +281,7 @@ test "a refusal points at the first cue to ignite without a pin" with scenarios 
         fire "mine" on 1 at 2s
         ^
     `
-  scripting(show, "channel 1 pins 2\neffect \"mine\"\neffect \"peony\" lift 3s\n", () => {
+  with_files(show, "channel 1 pins 2\neffect \"mine\"\neffect \"peony\" lift 3s\n", () => {
     expect run_script(each("", "--pull")) == CommandResult { exit_code: 1, stderr: "{expected}\n" }
   })
 }
@@ -293,9 +295,9 @@ test "a refusal has all its problems" with scenarios {
     }
     `
   site = "channel 1..3 pins 8 gap 101ms\neffect \"mine\"\neffect \"peony\" lift 3s\n"
-  scripting(show, site, () => {
+  with_files(show, site, () => {
     run = run_script("--pull")
-    expect run.exit_code == 1 and run.stdout == ""
+    expect complaint(run).ends_with("is on a channel that the rig doesn't declare")
     expect run.stderr.lines().filter(line => not line.starts_with(" ")).map(line => line.cut(' ').0)
       == ["show.fuse:2:3:", "show.fuse:4:3:"]
   })
@@ -303,7 +305,7 @@ test "a refusal has all its problems" with scenarios {
 
 test "a mistake in a rig is shown in its line, and an unreadable rig exits with 2" with scenarios {
   site = "preroll 3s\nchannel 9 pins 4\nchannel 1..10 pins 12\neffect \"red peony\"\neffect \"gold comet\"\n"
-  scripting(opener, site, () => {
+  with_files(opener, site, () => {
     expect run_script() == CommandResult {
       exit_code: 1,
       stderr: "site.rig:3:9: channel 9 is already declared\n  channel 1..10 pins 12\n          ^\n",
@@ -325,7 +327,7 @@ test "a show that can't be rehearsed gets only the rehearsal's message and exit 
     (`show s { fire "a" on 2 at 0s; fire "a" on -1 at 0s }`, "", 1),
   )
 
-  scripting(show, "memory 679\nchannel 1 pins 1\n", () => {
+  with_files(show, "memory 679\nchannel 1 pins 1\n", () => {
     stderr = run_command("rehearse show.fuse --memory 679{options}").stderr
     expect run_script(each("", "--pull") + options) == CommandResult { exit_code, stderr }
   })
@@ -355,7 +357,7 @@ test "a random show's script has the plain interpreter's cues, in a box of its p
     expected.add("{ignite},{channel},{pin},\"{effect}\",{time}\n")
   }
 
-  scripting(text, site, () => {
+  with_files(text, site, () => {
     expect run_script() == CommandResult { stdout: expected }
     expect run_script("--memory {peak - 1}").exit_code == 3
   })
@@ -365,7 +367,7 @@ const finale: Str = embed "../shows/finale.fuse"
 const sample_rig: Str = embed "../shows/lake.rig"
 
 test "the sample rig can fire the sample finale" with scenarios {
-  scripting(finale, sample_rig, () => {
+  with_files(finale, sample_rig, () => {
     run = run_script("--show {each("planned", "streamed")}")
     expect run.exit_code == 0 and run.stdout.lines().size == 1 + 496
   })
@@ -396,7 +398,7 @@ test "names are joined from a table of colors and shapes" with scenarios {
     4000,2,2,"gold willow",2000
     5000,1,2,"red willow",2000
     `
-  scripting(show, site, () => {
+  with_files(show, site, () => {
     expect run_script() == CommandResult { stdout: "{expected}\n" }
   })
 }
@@ -427,7 +429,7 @@ test "a joined text is equal to any with the same characters, even in a pattern"
     0,4,1,"yes",0
     0,6,1,"yes",0
     `
-  scripting(show, site, () => {
+  with_files(show, site, () => {
     expect run_script() == CommandResult { stdout: "{expected}\n" }
   })
 }
@@ -452,7 +454,7 @@ test "a parameter, a call's result and a cue's effect can be joined" with scenar
     750,1,1,"blue peony, with tail",1000
     1500,2,1,"金菊",1500
     `
-  scripting(show, site, () => {
+  with_files(show, site, () => {
     expect run_script() == CommandResult { stdout: "{expected}\n" }
   })
 }
@@ -476,7 +478,7 @@ test "a pull list counts a joined name under its full name" with scenarios {
     "red",0,
     "red mine",1,0
     `
-  scripting(show, site, () => {
+  with_files(show, site, () => {
     expect run_script("--pull") == CommandResult { stdout: "{expected}\n" }
   })
 }
@@ -488,7 +490,7 @@ test "a refusal has a joined name in full" with scenarios {
         fire "green " + "willow" on 1 at 0s
         ^
     `
-  scripting(show, "channel 1 pins 1\neffect \"green \"\neffect \"willow\"\n", () => {
+  with_files(show, "channel 1 pins 1\neffect \"green \"\neffect \"willow\"\n", () => {
     expect run_script() == CommandResult { exit_code: 1, stderr: "{expected}\n" }
   })
 }
@@ -500,27 +502,24 @@ test "nothing is turned into a text, and a pattern can't join" with scenarios {
     (`match "ab" { "a" + "b" => () }`, "2:20: expected `=>`, but found `+`"),
   )
 
-  with_file("show s \{\n  {line}\n}\n", () => {
-    run = run_command("check a.fuse")
-    expect run.exit_code == 1 and run.stdout == "" and run.stderr.starts_with("a.fuse:{message}\n")
+  with_files("show s \{\n  {line}\n}\n", () => {
+    expect complaint(run_command("check show.fuse")) == "show.fuse:{message}"
   })
 }
 
 test "a rig can't join" with scenarios {
-  scripting(`show s {}`, `effect "a" + "b"`, () => {
-    run = run_script()
-    expect run.exit_code == 1
-      and run.stderr.starts_with("site.rig:1:12: expected the end of the line")
+  with_files(`show s {}`, `effect "a" + "b"`, () => {
+    expect complaint(run_script()).starts_with("site.rig:1:12: expected the end of the line")
   })
 }
 
 test "a name takes from one stock, however it's made" with scenarios {
   show =
     `show s { for name in ["red mine", "red " + "mine", "r" + "ed mine"] { fire name on 1 at 0s } }`
-  scripting(show, "channel 1 pins 3\neffect \"red mine\" stock 2\n", () => {
+  with_files(show, "channel 1 pins 3\neffect \"red mine\" stock 2\n", () => {
     run = run_script()
-    expect run.exit_code == 1 and run.stderr.lines().size == 3
-    expect run.stderr.contains("is out of stock: the show needs 3, and the rig has 2\n")
+    expect complaint(run).ends_with("is out of stock: the show needs 3, and the rig has 2")
+    expect run.stderr.lines().size == 3
   })
 }
 
@@ -538,17 +537,11 @@ test "a joined text is in the schedule, the peak and the compiled form" with sce
 
     s fires 1 cue, the last at 0:00.000. Its peak memory is 144 bytes.
     `
-  with_file(`show s { fire "red " + "peony" on 1 at 0s }`, () => {
-    expect run_command("rehearse a.fuse") == CommandResult { stdout: "{rehearsed}\n" }
-    expect run_command("rehearse a.fuse --memory 143").exit_code == 3
-    expect run_command("explain a.fuse").stdout.contains("x5 = store x2 joined to x3 in x4\n")
+  with_files(`show s { fire "red " + "peony" on 1 at 0s }`, () => {
+    expect run_command("rehearse show.fuse") == CommandResult { stdout: "{rehearsed}\n" }
+    expect run_command("rehearse show.fuse --memory 143").exit_code == 3
+    expect run_command("explain show.fuse").stdout.contains("x5 = store x2 joined to x3 in x4\n")
   })
-}
-
-// The first line of the message from a command that finds a mistake, and prints nothing else.
-fn complaint(run: CommandResult) -> Text {
-  expect run.exit_code == 1 and run.stdout == ""
-  run.stderr.cut('\n').0
 }
 
 test "an arm that seems to compare with a name's value is refused" with scenarios {
@@ -570,7 +563,7 @@ test "an arm that seems to compare with a name's value is refused" with scenario
     `
   (show, start) = each((by_let, "3:18: `red`"), (by_parameter, "3:15: `center`"))
   reason = "already has a value, but a name in a pattern matches everything; `==` compares values"
-  scripting(show, lake, () => {
+  with_files(show, lake, () => {
     expect complaint(run_command("check show.fuse")) == "show.fuse:{start} {reason}"
     expect complaint(run_script()) == "show.fuse:{start} {reason}"
   })
@@ -585,9 +578,9 @@ test "an arm that leaves nothing for those after it is refused" with scenarios {
       }
     }
     `
-  with_file(show, () => {
-    expect complaint(run_command("{each("check", "rehearse")} a.fuse"))
-      == "a.fuse:3:5: this pattern matches everything, so the arms after it are never tried"
+  with_files(show, () => {
+    expect complaint(run_command("{each("check", "rehearse")} show.fuse"))
+      == "show.fuse:3:5: this pattern matches everything, so the arms after it are never tried"
   })
 }
 
@@ -602,7 +595,7 @@ test "a backward sweep stops the show at its `for`" with scenarios {
       sweep(5, 1, 2s)
     }
     `
-  scripting(show, "channel 1..6 pins 2\neffect \"comet\"\n", () => {
+  with_files(show, "channel 1..6 pins 2\neffect \"comet\"\n", () => {
     expect complaint(run_script(each("", "--pull")))
       == "show.fuse:2:3: this range ends below its start, and ranges only count up"
     expect run_command("rehearse show.fuse") == CommandResult {
@@ -644,7 +637,7 @@ test "an empty range, a backward one that isn't reached and reused names are fin
     1000,4,1,"yes",1000
     2000,5,1,"yes",2000
     `
-  scripting(show, "channel 1..6 pins 2\neffect \"yes\"\neffect \"no\"\n", () => {
+  with_files(show, "channel 1..6 pins 2\neffect \"yes\"\neffect \"no\"\n", () => {
     expect run_script() == CommandResult { stdout: "{expected}\n" }
   })
 }
@@ -674,7 +667,7 @@ test "a closure's parameters take the types that the rest of it needs" with scen
     3000,4,1,"comet",3000
     4000,5,1,"comet",4000
     `
-  scripting(show, "channel 1..6 pins 1\neffect \"comet\"\neffect \"gold willow\"\n", () => {
+  with_files(show, "channel 1..6 pins 1\neffect \"comet\"\neffect \"gold willow\"\n", () => {
     expect run_script() == CommandResult { stdout: "{expected}\n" }
   })
 }
@@ -686,9 +679,9 @@ test "an operator has to work on the type that its closure turns out to need" wi
       shell("red peony", "red ")
     }
     `
-  with_file(show, () => {
-    expect complaint(run_command("check a.fuse"))
-      == "a.fuse:2:43: `-` doesn't work on Text and Text"
+  with_files(show, () => {
+    expect complaint(run_command("check show.fuse"))
+      == "show.fuse:2:43: `-` doesn't work on Text and Text"
   })
 }
 
@@ -719,7 +712,7 @@ test "the first arm that fits wins and a joined text matches, in a short table o
     5000,1,2,"red peony",5000
     6000,3,1,"mine",6000
     `
-  scripting(each(show, long), site, () => {
+  with_files(each(show, long), site, () => {
     expect run_script() == CommandResult { stdout: "{expected}\n" }
   })
 }
