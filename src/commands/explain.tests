@@ -47,3 +47,56 @@ test "explain shows each function's regions, and where arenas are pushed and pop
     expect run_command("explain show.fuse") == CommandResult { stdout: "{expected}\n" }
   })
 }
+
+test "in a file that joins nothing, a text has no region" with scenarios {
+  show = `
+    fn renamed(cue: Cue, name: Text) -> Cue { name on cue.channel at cue.time }
+    fn repeat(n: Int, cue: Cue) { for _ in 0..n { fire cue } }
+    `
+  expected = `
+    fn renamed<p2>(Cue@p1, Text) -> Cue@p2 touches {p1, p2}
+      frame of 64 bytes
+         0  x5 = x2[1]
+         1  x6 = x2[2]
+         2  x7 = store (x3, x5, x6) in x4
+         3  return x7
+
+    fn repeat(Int, Cue@p1) -> () touches {p1}
+      frame of 64 bytes
+         4  x4 = 0
+         5  x6 = x4, or stop if x2 < x4
+         6  go to 9
+         7  fire x3
+         8  x6 += 1
+         9  go to 7 if x6 < x2
+        10  return x5
+    `
+  with_files(show, () => {
+    expect run_command("explain show.fuse") == CommandResult { stdout: "{expected}\n" }
+  })
+}
+
+test "in a file that joins texts, every text and every cue's name has a region" with scenarios {
+  show = `
+    fn renamed(cue: Cue, name: Text) -> Cue { name on cue.channel at cue.time }
+    fn tailed(cue: Cue) -> Cue { renamed(cue, cue.effect + " with tail") }
+    `
+  expected = `
+    fn renamed<p4>(Cue(Text@p2)@p1, Text@p3) -> Cue(Text@p3)@p4 touches {p1, p4}
+      frame of 64 bytes
+         0  x5 = x2[1]
+         1  x6 = x2[2]
+         2  x7 = store (x3, x5, x6) in x4
+         3  return x7
+
+    fn tailed<p3, p4>(Cue(Text@p2)@p1) -> Cue(Text@p4)@p3 touches {p1, p2, p3, p4}
+      frame of 64 bytes
+         4  x5 = x2[0]
+         5  x6 = 0
+         6  x7 = store x5 joined to x6 in x4
+         7  return renamed(x2, x7, x3)
+    `
+  with_files(show, () => {
+    expect run_command("explain show.fuse") == CommandResult { stdout: "{expected}\n" }
+  })
+}

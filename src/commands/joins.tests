@@ -167,6 +167,24 @@ test "a name takes from one stock, however it's made" with scenarios {
   })
 }
 
+test "a shared stock runs out in order of ignition" with scenarios {
+  show = `
+    show s {
+      fire "red " + "mine" on 1 at 3s
+      fire "red mine" on 1 at 1s
+      fire "r" + "ed mine" on 1 at 2s
+    }
+    `
+  site = `
+    channel 1 pins 3
+    effect "red mine" stock 2
+    `
+  with_files(show, site, () => {
+    expect complaint(run_script())
+      == `show.fuse:2:3: "red mine" on channel 1 at 0:03.000 is out of stock: the show needs 3, and the rig has 2`
+  })
+}
+
 test "a rig can't join" with scenarios {
   with_files(`show s {}`, `effect "a" + "b"`, () => {
     expect complaint(run_script()).starts_with("site.rig:1:12: expected the end of the line")

@@ -74,6 +74,52 @@ test "the first arm that fits wins and a joined text matches, in a short table o
   })
 }
 
+test "a long table of tuples picks its first arm that fits, or goes on to the arms after it"
+    with scenarios {
+  show = `
+    fn position(side: Int, name: Text) -> Int {
+      match (side, name) {
+        (0, "comet") => 1
+        (0, "mine") => 2
+        (0, "red peony") => 3
+        (1, "comet") => 4
+        (1, "mine") => 5
+        (0, "mine") => 11
+        (1, "red peony") => 6
+        (2, "comet") => 7
+        (_, "willow") => 8
+        (1, "willow") => 12
+        (2, _) => 9
+        _ => 10
+      }
+    }
+
+    show s {
+      for (side, name) in [(0, "mine"), (1, "red " + "peony"), (1, "wil" + "low"), (2, "mine"), (3, "comet")] {
+        fire name on position(side, name) at 0s
+      }
+    }
+    `
+  site = `
+    channel 1..13 pins 1
+    effect "comet"
+    effect "mine"
+    effect "red peony"
+    effect "willow"
+    `
+  expected = `
+    ignite,channel,pin,effect,seen
+    0,2,1,"mine",0
+    0,6,1,"red peony",0
+    0,8,1,"willow",0
+    0,9,1,"mine",0
+    0,10,1,"comet",0
+    `
+  with_files(show, site, () => {
+    expect run_script() == CommandResult { stdout: "{expected}\n" }
+  })
+}
+
 test "a backward sweep stops the show at its `for`" with scenarios {
   show = `
     fn sweep(from: Int, to: Int, start: Time) {

@@ -34,6 +34,38 @@ test "a rehearsal prints the schedule, and the peak by region" with scenarios {
   })
 }
 
+test "times are in minutes and whole milliseconds, and a tie keeps its order" with scenarios {
+  show = `
+    fn peony(color: Text, channel: Int) -> Cue { color + " peony" on channel at 1m + 1.5s }
+
+    show s {
+      for cue in [peony("red", 9), peony("gold", 2)] { fire cue }
+      fire "red peony" on 5 + -7 / 2 at 1s / 3
+    }
+    `
+  expected = `
+    show s
+
+          time  channel  effect
+      0:00.333        2  red peony
+      1:01.500        9  red peony
+      1:01.500        2  gold peony
+
+    at the peak  at most  bytes held by
+             80       80  frames of peony
+             72       72  frames of s
+             64       64  r1: texts from peony, in s at 4:15
+             64       64  r2: cues from peony, in s at 4:15
+              0       48  r3: lists, in s at 4:14
+              0       40  r4: cues, in s at 5:8
+
+    s fires 3 cues, the last at 1:01.500. Its peak memory is 280 bytes.
+    `
+  with_files(show, () => {
+    expect run_command("rehearse show.fuse") == CommandResult { stdout: "{expected}\n" }
+  })
+}
+
 test "a random show prints the plain interpreter's schedule and the second count's rows" (seed: u64)
     with scenarios {
   text = generator.program(seed)
@@ -98,6 +130,58 @@ test "each show has a box of its own, and one that fails doesn't stop the rest" 
     expect alone.exit_code == 0 and all.stdout.ends_with("\n\n{alone.stdout}")
     expect run_command("rehearse show.fuse --show f")
       == CommandResult { exit_code: 2, stderr: "fuse: there's no show named f\n" }
+  })
+}
+
+const three_endings = `
+  fn deeper(n: Int) -> Int { 1 + deeper(n) }
+
+  show endless { fire "mine" on deeper(0) at 0s }
+  show broken { fire "mine" on 1 at 0s; fire "mine" on 1 / 0 at 1s }
+  show fine { for c in 1..4 { fire "comet" on c at c * 250ms } }
+  `
+
+test "each show's ending is told in turn, and a mistake's exit code wins" with scenarios {
+  expected = `
+    show endless
+
+    at the peak  at most  bytes held by
+            960      960  frames of deeper
+             56       56  frames of endless
+
+    endless doesn't fit in 1,024 bytes. Above is the most that it held.
+
+    show broken
+
+    broken was stopped by a mistake.
+
+    show fine
+
+    at the peak  at most  bytes held by
+             80       80  frames of fine
+             40       40  r4: cues, in fine at 5:34
+
+    fine fires 3 cues, the last at 0:00.750. Its peak memory is 120 bytes.
+    `
+  with_files(three_endings, () => {
+    run = run_command("rehearse show.fuse --summary --memory 1K")
+    expect run.exit_code == 1 and run.stdout == "{expected}\n"
+    expect run.stderr.contains("show.fuse:4:56: this divides by zero")
+  })
+}
+
+test "a show whose own frame doesn't fit runs out at its name" with scenarios {
+  expected = `
+    show endless
+
+    at the peak  at most  bytes held by
+
+    endless doesn't fit in 8 bytes. Above is the most that it held.
+    `
+  with_files(three_endings, () => {
+    run = run_command("rehearse show.fuse --show endless --memory 8")
+    expect run.exit_code == 3 and run.stdout == "{expected}\n"
+    expect run.stderr.starts_with("show.fuse:3:6: endless doesn't fit in 8 bytes")
   })
 }
 

@@ -65,6 +65,21 @@ test "one of several shows is scripted, and has to be chosen" with scenarios {
   })
 }
 
+test "a function can't be chosen as the show" with scenarios {
+  show = `
+    fn deeper(n: Int) -> Int { 1 + deeper(n) }
+
+    show endless { fire "mine" on deeper(0) at 0s }
+    show broken { fire "mine" on 1 at 0s; fire "mine" on 1 / 0 at 1s }
+    show fine { for c in 1..4 { fire "comet" on c at c * 250ms } }
+    `
+  with_files(show, "channel 1\n", () => {
+    // The rig has a mistake too, but the show is chosen first.
+    expect run_script("--show deeper")
+      == CommandResult { exit_code: 2, stderr: "fuse: there's no show named deeper\n" }
+  })
+}
+
 test "a show with no cues has a script with no rows" with scenarios {
   with_files("show quiet \{}", "", () => {
     expect run_script() == CommandResult { stdout: "ignite,channel,pin,effect,seen\n" }
