@@ -74,7 +74,9 @@ test "a program whose types are inferred runs as the plain interpreter does" (se
 }
 
 test "a random program that takes over 100,000 steps is run to its end" {
-  expect verdict(generator.program_without_types(4674362211713399397)) is :ran(:fired(_))
+  text = generator.program_without_types(4674362211713399397)
+  expect verdict(text, max_steps: 100_000) is :ran(:unfinished)
+  expect verdict(text) is :ran(:fired(_))
 }
 
 test "most of a fixed set of programs whose types are inferred are accepted" {
