@@ -22,7 +22,7 @@ fn verdict(text: Str, max_steps: Size? = none) -> Verdict {
 }
 
 fn slip_verdict(seed: u64) -> Verdict {
-  text = generator.program_with_slip(seed)
+  text = generator.program(seed, generator.random_slip(seed))
   slip = text.find('\t') else panic("there's no slip")
   found = verdict(text)
   if found is :refused(mistake) {
@@ -46,7 +46,7 @@ test "most of a fixed set of such slips are refused" {
 
 // Returns whether the program had a bad arm.
 fn check_arms(seed: u64, kind: BadArm) -> Bool {
-  text = generator.program_with_bad_arms(seed, kind)
+  text = generator.program(seed, :bad_arms(kind))
   found = verdict(text)
   tab = text.find('\t') else {
     expect found is :ran(:fired(_))
@@ -70,18 +70,18 @@ test "of a fixed set of such programs, plenty have a bad arm and plenty don't" {
 }
 
 test "a program whose types are inferred runs as the plain interpreter does" (seed: u64) {
-  expect verdict(generator.program_without_types(seed)) is :refused(_) | :ran(:fired(_))
+  expect verdict(generator.program(seed, :inferred_types)) is :refused(_) | :ran(:fired(_))
 }
 
 test "a random program that takes over 100,000 steps is run to its end" {
-  text = generator.program_without_types(4674362211713399397)
+  text = generator.program(4674362211713399397, :inferred_types)
   expect verdict(text, max_steps: 100_000) is :ran(:unfinished)
   expect verdict(text) is :ran(:fired(_))
 }
 
 test "most of a fixed set of programs whose types are inferred are accepted" {
   set_time_limit(120s)
-  verdicts = List.filled_by(200, seed => verdict(generator.program_without_types(u64(seed))))
+  verdicts = List.filled_by(200, seed => verdict(generator.program(u64(seed), :inferred_types)))
   expect verdicts.all(each => each is :refused(_) | :ran(:fired(_)))
   expect verdicts.count(each => each is :ran(:fired(_))) > 100
 }

@@ -1,6 +1,11 @@
-// Writes random well-typed programs that always end. They use all of the language, and are dense in
-// what's hard for region inference: closures that escape, values that meet in branches, generic
-// functions and recursion. No Int or Time that's kept is negative or large, so none of them faults.
+// Writes random programs. They use all of the language, and are dense in what's hard for region
+// inference: closures that escape, values that meet in branches, generic functions and recursion.
+//
+// An ordinary program is well typed and always ends. No Int or Time that it keeps is negative or
+// large, so it never faults. The other varieties may be refused, fault or outgrow any box.
+//
+// Tests in compiler.tests and box/machine.tests pin seeds for rare programs. After a change to
+// what's drawn here, or in what order, they may need new ones.
 import random
 import ./lexer { Mark }
 
@@ -56,87 +61,59 @@ const library = `
 // variable.
 data Signature { first: Shape, second: Shape, result: Shape }
 
-// `names` writes each name as a join of its parts, and changes nothing else about the program.
-type Joining = nothing | names | anything
-
 // An arm that has to be refused: one with a name that already has a value, or one before the last
 // that has only names, `_` and tuples.
 pub type BadArm = reused_name | catch_all
 
+pub type Variety =
+  | ordinary
+  // The seed's ordinary program, with each name written as a join of its parts.
+  | split_names
+  // It's dense in texts, and joins any of them, so a text may grow huge.
+  | joins
+  // It leaves most types to be inferred. The checker may refuse it, by taking an operand for an Int
+  // where only a later call says otherwise.
+  | inferred_types
+  // Its ranges may end below their starts, which is its only fault.
+  | any_ranges
+  // It may have bad arms of one kind. Each name or pattern at fault comes after a tab.
+  | bad_arms(BadArm)
+  // One value, which comes after a tab, has a type that's only close to the right one. The program
+  // may still be well typed, as when the value is `[]`.
+  | slip(value_index: Size)
+
 type Generator {
   rng: random.Rng,
+  variety: Variety,
   has_few_types: Bool,  // With fewer types, more values meet, and so share regions.
   signatures: List<Signature> = [],
   locals: List<(Text, Shape)> = [],  // including those that are hidden
   names: Int = 0,
   is_generic: Bool = true,
   may_call: Bool = false,
-  omits_types: Bool = false,
-  joins: Joining = :nothing,
   values_made: Size = 0,
-  slip_at: Size? = none,  // which value is to have the wrong type
-  bad_arms: BadArm? = none,
-  may_count_down: Bool = false,
 }
 
-fn Generator.new(seed: u64) -> Generator {
-  Generator { rng: random.new(seed), has_few_types: seed % 2 == 0 }
+fn Generator.new(seed: u64, variety: Variety) -> Generator {
+  Generator { rng: random.new(seed), variety, has_few_types: seed % 2 == 0 }
 }
 
-pub fn program(seed: u64) -> Text {
-  var generator = Generator.new(seed)
+pub fn program(seed: u64, variety: Variety = :ordinary) -> Text {
+  var generator = Generator.new(seed, variety)
   write(edit generator)
 }
 
-// The same as `program(seed)`, except that its names are joined from their parts.
-pub fn program_with_split_names(seed: u64) -> Text {
-  var generator = Generator { ..Generator.new(seed), joins: :names }
-  write(edit generator)
-}
-
-// A program that's dense in texts, and joins any of them.
-pub fn program_with_joins(seed: u64) -> Text {
-  var generator = Generator { ..Generator.new(seed), joins: :anything }
-  write(edit generator)
-}
-
-// A program in which one value, which comes after a tab, has a type that's only close to the right
-// one. It may still be well typed, as when the value is `[]`.
-pub fn program_with_slip(seed: u64) -> Text {
-  var counter = Generator.new(seed)
+// Picks one of the values in a seed's program to have the wrong type.
+pub fn random_slip(seed: u64) -> Variety {
+  var counter = Generator.new(seed, :ordinary)
   _ = write(edit counter)
-  var generator = Generator {
-    ..Generator.new(seed),
-    slip_at: counter.rng.below(counter.values_made),
-  }
-
-  write(edit generator)
-}
-
-// A program that may have bad arms of one kind. Each name or pattern at fault comes after a tab.
-pub fn program_with_bad_arms(seed: u64, kind: BadArm) -> Text {
-  var generator = Generator { ..Generator.new(seed), bad_arms: kind }
-  write(edit generator)
-}
-
-// A program whose ranges may end below their starts, which is its only fault.
-pub fn program_with_any_ranges(seed: u64) -> Text {
-  var generator = Generator { ..Generator.new(seed), may_count_down: true }
-  write(edit generator)
-}
-
-// A program that leaves the types of most names to be inferred. The checker may refuse it, since it
-// may take an operand for an Int, where only a later call says otherwise.
-pub fn program_without_types(seed: u64) -> Text {
-  var generator = Generator { ..Generator.new(seed), omits_types: true }
-  write(edit generator)
+  :slip(counter.rng.below(counter.values_made))
 }
 
 // A loop that's written as a last call, which is passed nothing that the loop made. Each round
 // makes values, and any of its branches may use them. Every round but the last does the same.
-pub fn loop_program(seed: u64, rounds: Size, has_joins: Bool = false) -> Text {
-  var generator = Generator { ..Generator.new(seed), locals: [("any", :variable)] }
-  if has_joins { generator.joins = :anything }
+pub fn loop_program(seed: u64, rounds: Size, variety: Variety = :ordinary) -> Text {
+  var generator = Generator { ..Generator.new(seed, variety), locals: [("any", :variable)] }
   last_call = generator.branches_to("if left > 0 \{ go(left - 1, any, []) }", 3)
   """
     {library}
@@ -193,7 +170,7 @@ fn write(edit generator: Generator) -> Text {
 }
 
 fn Generator.shape(edit self, depth: Int) -> Shape {
-  if @joins is :anything and @rng.chance(0.25) { return :text }
+  if @variety is :joins and @rng.chance(0.25) { return :text }
   if not @has_few_types and @rng.chance(0.25) {
     scalars: List<Shape> = [:time, :bool, :text, :tuple([])]
     return scalars[@rng.below(scalars.size)]
@@ -302,13 +279,13 @@ fn Generator.literal(edit self, shape: Shape) -> Text {
 // A text that's written out, or the same text in two parts.
 fn Generator.name(edit self) -> Text {
   written = @literal(:text)
-  if @joins is not :names { return written }
+  if @variety is not :split_names { return written }
   middle = 1 + @values_made % (written.size - 1)
   "({written[..middle]}\" + \"{written[middle..]})"
 }
 
 fn Generator.annotation(edit self, shape: Shape) -> Text {
-  if @omits_types and @rng.chance(0.8) { "" } else { ": {shape.written()}" }
+  if @variety is :inferred_types and @rng.chance(0.8) { "" } else { ": {shape.written()}" }
 }
 
 fn Generator.let(edit self, shape: Shape, value: Str) -> Text {
@@ -363,7 +340,7 @@ fn Generator.statement(edit self, depth: Int) -> Text {
 
   if choice == 8 and depth > 0 {
     (from, to) = ("{@value(:int, 0)} % 2", "{@value(:int, depth - 1)} % 4")
-    end = if @may_count_down { to } else { "larger({from}, {to})" }
+    end = if @variety is :any_ranges { to } else { "larger({from}, {to})" }
     return @for_loop(:int, "{from}..{end}", depth)
   }
 
@@ -390,7 +367,7 @@ fn Generator.body(edit self, mark: Size, depth: Int) -> Text {
 // An expression of the given type.
 fn Generator.value(edit self, shape: Shape, depth: Int) -> Text {
   @values_made += 1
-  if @slip_at == @values_made - 1 { return "\t{@value(@near(shape), depth)}" }
+  if @variety == :slip(@values_made - 1) { return "\t{@value(@near(shape), depth)}" }
   mark = @locals.size
   text = if depth <= 0 { @local(shape) else @built(shape, 0) } else { @compound(shape, depth - 1) }
   @locals.truncate(mark)
@@ -445,7 +422,9 @@ fn Generator.by_match(edit self, subject: Shape, shape: Shape, depth: Int) -> Te
 }
 
 // Whether to leave in a bad arm.
-fn Generator.keeps(edit self, kind: BadArm) -> Bool { @bad_arms == kind and @rng.chance(0.3) }
+fn Generator.keeps(edit self, kind: BadArm) -> Bool {
+  @variety == :bad_arms(kind) and @rng.chance(0.3)
+}
 
 fn is_catch_all(pattern: Str) -> Bool {
   tokens_of(pattern).all(token => {
@@ -510,7 +489,7 @@ fn Generator.by_library(edit self, shape: Shape, depth: Int) -> Text {
 fn Generator.built(edit self, shape: Shape, depth: Int) -> Text {
   match shape {
     :int | :time | :bool if depth > 0 => @calculated(shape, depth - 1)
-    :text if @joins is :anything and @rng.chance(0.4) =>
+    :text if @variety is :joins and @rng.chance(0.4) =>
       "({@value(:text, depth - 1)} + {@value(:text, depth - 1)})"
     :int | :time | :text if @rng.chance(0.7) and @local(:cue) is some(cue) => {
       "{cue}.{if shape is :int { "channel" } else if shape is :time { "time" } else { "effect" }}"

@@ -100,7 +100,7 @@ test "a range's ends can be further apart than 64 bits hold" {
 }
 
 fn run_with_any_ranges(seed: u64) -> Ending {
-  ending = checked_run(generator.program_with_any_ranges(seed))
+  ending = checked_run(generator.program(seed, :any_ranges))
   expect ending is :fired(_) or ending == backward
   ending
 }
@@ -181,10 +181,10 @@ test "a last call gives up its frame, though a later branch uses the function's 
 }
 
 test "a random loop of last calls takes no more memory as it goes on" (seed: u64) {
-  has_joins = each(false, true)
-  short = generator.loop_program(seed, 2, has_joins)
+  variety = each(generator.Variety.ordinary, :joins)
+  short = generator.loop_program(seed, 2, variety)
   expect checked_run(short) is :fired(_)
-  expect run_of(generator.loop_program(seed, 20, has_joins)).peak_words()
+  expect run_of(generator.loop_program(seed, 20, variety)).peak_words()
     == run_of(short).peak_words()
 }
 
@@ -315,7 +315,7 @@ test "a text that doubles forever runs out of the box's memory, at its `+`" {
 
 // A few of these programs multiply a text's length again and again, far past any box's size.
 fn run_with_joins(seed: u64) -> Ending {
-  checked_run(generator.program_with_joins(seed), max_text_bytes: 1 << 20)
+  checked_run(generator.program(seed, :joins), max_text_bytes: 1 << 20)
 }
 
 test "a random program that joins texts fires what the plain interpreter does" (seed: u64) {
@@ -330,7 +330,7 @@ test "a fixed set of programs that join texts agree too, and fire plenty of join
   set_time_limit(120s)
   var joined_names = 0
   for seed in 0..400 {
-    text = generator.program_with_joins(u64(seed))
+    text = generator.program(u64(seed), :joins)
     expect checked_run(text) is :fired(_)
     joined_names += plain.schedule_of(text).count(cue => not text.contains("\"{cue.2}\""))
   }
@@ -339,7 +339,7 @@ test "a fixed set of programs that join texts agree too, and fire plenty of join
 }
 
 test "a show that joins its names fires the same cues as one that writes them out" (seed: u64) {
-  (written, joined) = (generator.program(seed), generator.program_with_split_names(seed))
+  (written, joined) = (generator.program(seed), generator.program(seed, :split_names))
   expect joined.contains(`" + "`) and run_of(joined).cues() == run_of(written).cues()
 }
 
