@@ -46,6 +46,36 @@ fn Shape.given(self, argument: Shape) -> Shape {
   }
 }
 
+type Pattern =
+  | anything
+  | name(Text)
+  | literal(Text)
+  | tuple(List<Pattern>)
+  | list(List<Pattern>)
+  | rest(Pattern)      // This can only be a list's last item.
+  | at_fault(Pattern)  // It's written after a tab, so that a test can find it.
+
+fn Pattern.written(self) -> Text {
+  match self {
+    :anything => "_"
+    :name(word) | :literal(word) => word
+    :tuple(parts) => "({parts.map(part => part.written()).join(", ")})"
+    :list(items) => "[{items.map(item => item.written()).join(", ")}]"
+    :rest(inner) => "..{inner.written()}"
+    :at_fault(inner) => "\t{inner.written()}"
+  }
+}
+
+// This is what the checker is held against, so it shares nothing with the checker's own rule.
+fn Pattern.is_catch_all(self) -> Bool {
+  match self {
+    :anything | :name(_) => true
+    :literal(_) | :list(_) | :rest(_) => false
+    :tuple(parts) => parts.all(part => part.is_catch_all())
+    :at_fault(inner) => inner.is_catch_all()
+  }
+}
+
 const library = `
   fn map(xs: [a], f: fn(a) -> b) -> [b] {
     match xs { [] => [], [x, ..rest] => [f(x), ..map(rest, f)] }
@@ -248,21 +278,21 @@ fn Generator.bind(edit self, shape: Shape, mark: Size) -> Text {
 }
 
 // A pattern, whose names come into scope. Unless it `may_miss`, it matches every value.
-fn Generator.pattern(edit self, shape: Shape, mark: Size, may_miss: Bool) -> Text {
-  if @rng.chance(0.1) { return "_" }
-  if @rng.chance(0.25) { return @bind(shape, mark) }
+fn Generator.pattern(edit self, shape: Shape, mark: Size, may_miss: Bool) -> Pattern {
+  if @rng.chance(0.1) { return :anything }
+  if @rng.chance(0.25) { return :name(@bind(shape, mark)) }
   match shape {
-    :tuple(parts) => "({parts.map(part => @pattern(part, mark, may_miss)).join(", ")})"
+    :tuple(parts) => :tuple(parts.map(part => @pattern(part, mark, may_miss)))
     :list(item) if may_miss => {
       var items = List.filled_by(@rng.below(3), _ => @pattern(item, mark, may_miss))
       if not items.is_empty() and @rng.chance(0.7) {
-        items.push("..{@pattern(shape, mark, @rng.chance(0.2))}")
+        items.push(:rest(@pattern(shape, mark, @rng.chance(0.2))))
       }
 
-      "[{items.join(", ")}]"
+      :list(items)
     }
-    :int | :time | :bool | :text if may_miss => @literal(shape)
-    else => @bind(shape, mark)
+    :int | :time | :bool | :text if may_miss => :literal(@literal(shape))
+    else => :name(@bind(shape, mark))
   }
 }
 
@@ -332,7 +362,7 @@ fn Generator.statement(edit self, depth: Int) -> Text {
   if choice < 6 and @rng.choice(@visible()) is some((name, shape)) {
     match shape {
       :function(from, to) => return @let(to, "{name}({@values(from, depth - 1)})")
-      :tuple(_) => return "let {@pattern(shape, @locals.size, false)} = {name}"
+      :tuple(_) => return "let {@pattern(shape, @locals.size, false).written()} = {name}"
       :list(item) if choice < 4 => return @for_loop(item, name, depth)
       else => return @inspect(name, shape)
     }
@@ -354,7 +384,7 @@ fn Generator.statement(edit self, depth: Int) -> Text {
 
 fn Generator.for_loop(edit self, item: Shape, source: Str, depth: Int) -> Text {
   mark = @locals.size
-  "for {@pattern(item, mark, false)} in {source} {@body(mark, depth)}"
+  "for {@pattern(item, mark, false).written()} in {source} {@body(mark, depth)}"
 }
 
 // A block of statements, which ends the scope of the names since `mark`.
@@ -404,20 +434,22 @@ fn Generator.by_match(edit self, subject: Shape, shape: Shape, depth: Int) -> Te
   binding = @let(subject, @value(subject, depth))
   (name, mark, last) = (copy @locals[@locals.size - 1].0, @locals.size, @rng.between(1, 2))
   keeps_catch_all = @keeps(:catch_all)
-  var arms = List<(Text, Text)>(), needs_list = false
+  var arms = List<(Pattern, Text)>(), needs_list = false
   for index in 0..=last {
-    (pattern, lets) = @with_new_names(@pattern(subject, mark, index < last), mark)
-    is_bad = index < last and is_catch_all(pattern)
-    tab = if is_bad and keeps_catch_all { "\t" } else { "" }
-    if is_bad and not keeps_catch_all { needs_list = true }
+    var pattern = @pattern(subject, mark, index < last), lets = ""
+    @settle_reused_names(edit pattern, mark, edit lets)
+    if index < last and pattern.is_catch_all() {
+      if keeps_catch_all { pattern = :at_fault(pattern) } else { needs_list = true }
+    }
+
     body = @value(shape, depth)
-    arms.push((tab + pattern, if lets == "" { body } else { "\{ {lets}{body} }" }))
+    arms.push((pattern, if lets == "" { body } else { "\{ {lets}{body} }" }))
     @locals.truncate(mark)
   }
 
   // In a list, a pattern that matches everything can come before others.
   (open, close) = if needs_list { ("[", "]") } else { ("", "") }
-  written = arms.map(((pattern, body)) => "{open}{pattern}{close} => {body}")
+  written = arms.map(((pattern, body)) => "{open}{pattern.written()}{close} => {body}")
   "\{ {binding}; match {open}{name}{close} \{ {written.join(", ")} } }"
 }
 
@@ -426,34 +458,25 @@ fn Generator.keeps(edit self, kind: BadArm) -> Bool {
   @variety == :bad_arms(kind) and @rng.chance(0.3)
 }
 
-fn is_catch_all(pattern: Str) -> Bool {
-  tokens_of(pattern).all(token => {
-    token.kind is :name(_) | :mark(:underscore | :open_paren | :comma | :close_paren) | :end
-  })
-}
-
-fn tokens_of(pattern: Str) -> List<lexer.Token> {
-  lexer.tokenize(pattern) catch _ { panic("not a pattern") }
-}
-
-// Replaces the names that an arm can't reuse, and returns the `let`s that its body has instead.
-fn Generator.with_new_names(edit self, pattern: Str, mark: Size) -> (Text, Text) {
-  var renamed: Text = pattern, lets = ""
-  for token in reverse tokens_of(pattern) {
-    :name(name) = token.kind else continue
-    if pattern[..token.at].ends_with("..") or not @locals[..mark].any(local => local.0 == name) {
-      continue
+// Finds each name that an arm can't reuse, which is one from before `mark`. It's either marked as
+// at fault, or else replaced, with a `let` that gives the arm's body the old name.
+fn Generator.settle_reused_names(edit self, edit pattern: Pattern, mark: Size, edit lets: Text) {
+  match edit pattern {
+    :anything | :literal(_) | :rest(:name(_)) | :at_fault(_) => {}
+    :rest(inner) => @settle_reused_names(edit inner, mark, edit lets)
+    :tuple(parts) | :list(parts) => for edit part in reverse parts {
+      @settle_reused_names(edit part, mark, edit lets)
     }
-
-    if @keeps(:reused_name) {
-      renamed.insert(token.at, "\t")
-    } else {
-      renamed.insert(token.at, "new{@names}_")
-      lets.add("let {name} = new{@names}_{name}; ")
+    :name(name) => {
+      if not @locals[..mark].any(local => local.0 == name) { return }
+      if @keeps(:reused_name) {
+        pattern = :at_fault(pattern)
+      } else {
+        lets.add("let {name} = new{@names}_{name}; ")
+        name = "new{@names}_{name}"
+      }
     }
   }
-
-  (renamed, lets)
 }
 
 // A call whose result is the value, so that it may be a tail call.
