@@ -13,7 +13,7 @@ pub fn emit(program: Program, inferred: [Regions]) -> Code {
       kind: if function.is_show { :show } else { :function },
       name: function.name,
       at: function.at,
-      signature: inferred[index].scheme.describe(function.name, function.signature),
+      signature: inferred[index].scheme.describe(function.name, inferred[index].signature.value),
     })
   }
 

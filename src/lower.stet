@@ -29,7 +29,8 @@ pub fn lower(program: syntax.Program, text_operators: TextOperators) -> steps.Pr
     }
   })
 
-  steps.Program { functions, texts: lowering.texts.keys() }
+  joins_texts = functions.any(function => function.steps.any(step => step.op is :join))
+  steps.Program { functions, texts: lowering.texts.keys(), joins_texts }
 }
 
 fn Lowering.emit(

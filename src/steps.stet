@@ -3,7 +3,11 @@
 import ./syntax { Operator, Type }
 
 // A text that's written out is held as its index in `texts`.
-pub data Program { functions: List<Function>, texts: List<Text> }
+pub data Program {
+  functions: List<Function>,
+  texts: List<Text>,
+  joins_texts: Bool,  // Only then do texts have regions, and regions/skeletons.stet says why.
+}
 
 pub data Function {
   at: Size,

@@ -6,6 +6,7 @@
 import graph
 import ../steps { Block, Function, Layout, Program, Step, StepId }
 import ./schemes { Scheme }
+import ./skeletons { Skeleton }
 import ./unifier { Content, Level, Node, Unifier }
 
 pub type Region = Node
@@ -21,6 +22,7 @@ pub data Span {
 
 // What's inferred about one function.
 pub data Regions {
+  signature: Frozen<List<Skeleton>>,  // It's the same on every pass.
   scheme: Scheme,
   passed: List<Region>,  // the regions in `scheme.fills`
   spans: List<Span>,
@@ -41,11 +43,10 @@ pub fn infer(program: Program) -> List<Regions> {
     }
   })
 
-  texts_have_regions =
-    program.functions.any(function => function.steps.any(step => step.op is :join))
   (callers, groups) = (calls.reversed(), calls.strongly_connected_components())
-  var all = program.functions.map(_ => Regions {
-    scheme: Scheme { texts_have_regions },
+  var all = program.functions.map(function => Regions {
+    signature: Frozen.of(skeletons.of_signature(program, function)),
+    scheme: Scheme {},
     passed: [],
     spans: [],
     calls_using_arenas: Set(),
@@ -86,7 +87,6 @@ type Inference {
   function: read Function,
   unifier: Unifier,
   word: Node,
-  texts_have_regions: Bool,
   types: SideTable<StepId, Node>,
   handles: SideTable<StepId, List<Region>>,
   level: Level = 1,
@@ -97,9 +97,10 @@ type Inference {
 }
 
 fn infer_function(program: Program, known: [Regions], index: Size) -> Regions {
-  (function, assumed) = (program.functions[index], known[index].scheme)
+  function = program.functions[index]
+  (signature, assumed) = (known[index].signature, known[index].scheme)
   var unifier = Unifier.new()
-  own = assumed.instantiate(edit unifier, function.signature, 0)
+  own = assumed.instantiate(edit unifier, signature.value, 0)
   word = unifier.fresh(:word, 0)
   var inference = Inference {
     program,
@@ -107,7 +108,6 @@ fn infer_function(program: Program, known: [Regions], index: Size) -> Regions {
     function,
     unifier,
     word,
-    texts_have_regions: assumed.texts_have_regions,
     types: SideTable.filled(function.steps, word),
     handles: SideTable.filled(function.steps, List<Region>()),
   }
@@ -121,7 +121,7 @@ fn infer_function(program: Program, known: [Regions], index: Size) -> Regions {
   inference.settle_handles()
   spans = inference.spans()
   calls_using_arenas = inference.calls_using_arenas(spans)
-  Regions { scheme, passed, spans, calls_using_arenas, handles: inference.handles }
+  Regions { signature, scheme, passed, spans, calls_using_arenas, handles: inference.handles }
 }
 
 // Infers a function's or a lambda's body, given its parameters' types and its result's. Returns the
@@ -165,8 +165,10 @@ fn Inference.block(edit self, block: Block, parameter_types: [Node]) -> Node {
   @types[block.result]
 }
 
+fn Inference.unknown(edit self) -> Node { @unifier.fresh(:unknown, @level) }
+
 fn Inference.unknowns(edit self, count: Size) -> List<Node> {
-  List.filled_by(count, _ => @unifier.fresh(:unknown, @level))
+  List.filled_by(count, _ => @unknown())
 }
 
 // Makes the type of a value in a new region, which the step touches. Returns it and the region.
@@ -178,22 +180,31 @@ fn Inference.touch_boxed(edit self, id: StepId, content: Content, parts: [Node])
 
 // The step reads the bytes of a text of this type.
 fn Inference.read_text(edit self, id: StepId, text: Node) {
-  if @texts_have_regions { @unifier.unify(text, @touch_boxed(id, :texts, []).0) }
+  if @program.joins_texts { @unifier.unify(text, @touch_boxed(id, :texts, []).0) }
 }
 
 // Returns the type of a value that the step reads or builds, its region, and its words' types.
 fn Inference.touch_layout(edit self, id: StepId, layout: Layout) -> (Node, Region, List<Node>) {
-  (content, parts): (Content, List<Node>) = match layout {
-    :cell => (:lists, @unknowns(1))
-    :cue => (:cues, @unknowns(Int(@texts_have_regions)))
-    :tuple(count) => (:tuples, @unknowns(count))
-  }
-
-  (whole, region) = @touch_boxed(id, content, parts)
   match layout {
-    :cell => (whole, region, [parts[0], whole])
-    :cue => (whole, region, [parts.first() else @word, @word, @word])
-    :tuple(_) => (whole, region, parts)
+    :cell => {
+      item = @unknown()
+      (list, region) = @touch_boxed(id, :lists, [item])
+      (list, region, [item, list])
+    }
+    :cue if @program.joins_texts => {
+      name = @unknown()
+      (cue, region) = @touch_boxed(id, :cues, [name])
+      (cue, region, [name, @word, @word])
+    }
+    :cue => {
+      (cue, region) = @touch_boxed(id, :cues, [])
+      (cue, region, [@word, @word, @word])
+    }
+    :tuple(count) => {
+      fields = @unknowns(count)
+      (tuple, region) = @touch_boxed(id, :tuples, fields)
+      (tuple, region, fields)
+    }
   }
 }
 
@@ -213,8 +224,8 @@ fn Inference.unify_inputs(edit self, step: Step, types: [Node]) {
 fn Inference.step(edit self, id: StepId, step: Step) -> Node {
   match step.op {
     :parameter | :constant(_) | :arithmetic(_) | :test(_, _) => @word
-    :text(_) if not @texts_have_regions => @word
-    :empty_list | :text(_) => @unknowns(1)[0]  // It's in no arena, so it fits any region.
+    :text(_) if not @program.joins_texts => @word
+    :empty_list | :text(_) => @unknown()  // It's in no arena, so it fits any region.
     :compare_texts(_) => {
       for input in step.inputs { @read_text(id, @types[input]) }
       @word
@@ -241,7 +252,7 @@ fn Inference.step(edit self, id: StepId, step: Step) -> Node {
     }
     :call(callee) => {
       scheme = @known[callee].scheme
-      instance = scheme.instantiate(edit @unifier, @program.functions[callee].signature, @level)
+      instance = scheme.instantiate(edit @unifier, @known[callee].signature.value, @level)
       @unify_inputs(step, instance.types)
       for slot in scheme.touches { @touches.push((id, instance.slots[slot])) }
       @handles[id] = scheme.fills.map(slot => instance.slots[slot])
@@ -254,7 +265,7 @@ fn Inference.step(edit self, id: StepId, step: Step) -> Node {
     }
     :lambda => @lambda(id, step.blocks[0])
     :choose => {
-      result = @unknowns(1)[0]
+      result = @unknown()
       for block in step.blocks { @unifier.unify(result, @block(block, [])) }
       result
     }

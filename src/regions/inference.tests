@@ -9,7 +9,7 @@ fn inferred(text: Str) -> (Text, List<Content>) {
   last = program.functions.size - 1
   (function, regions) = (program.functions[last], infer(program)[last])
   (
-    regions.scheme.describe(function.name, function.signature),
+    regions.scheme.describe(function.name, regions.signature.value),
     regions.spans.map(span => span.content),
   )
 }

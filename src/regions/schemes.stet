@@ -1,21 +1,17 @@
 // What a function's callers have to know about its regions.
 //
-// A signature has a slot for the region of each list, tuple, cue and closure in it, and after each
-// closure's, one for the effect of calling it. Every call fills the slots afresh, even a recursive
-// one. A scheme only relates slots, so a signature has finitely many schemes.
-//
-// In a program that joins texts, each text has a slot too, and so does each cue's name. In any
-// other, every text is part of the code, and is just a word.
-import ../syntax { Type, is_type_variable }
-import ./unifier { Content, Level, Node, Unifier }
+// A signature has a slot for each region and each effect in its skeletons. Every call fills the
+// slots afresh, even a recursive one. A scheme only relates slots, so a signature has finitely many
+// schemes.
+import ./skeletons { Skeleton }
+import ./unifier { Content, Kind, Level, Node, Unifier }
 
-// Slots are numbered in the order that they're written. Where several are the same, the first
-// stands for them all.
+// Slots are numbered from left to right, with a value's region before its parts'. So a closure's
+// effect comes just after its region. Where several are the same, the first stands for them all.
 pub type Slot = Size
 
 // The scheme with empty lists is the most general.
 pub data Scheme {
-  texts_have_regions: Bool = false,
   same: List<(Slot, Slot)> = [],    // a slot, and the earlier one that it's the same as
   latent: List<(Slot, Slot)> = [],  // a closure's effect, and something that it includes
   touches: List<Slot> = [],         // what a call may read or allocate in
@@ -24,48 +20,37 @@ pub data Scheme {
 }
 
 // One use of a scheme. `types` has the parameters' types and then the result's.
-pub data Instance { types: List<Node>, slots: List<Node>, texts_have_regions: Bool }
+pub data Instance { types: List<Node>, slots: List<Node> }
 
 // Gives a signature's types their regions and effects.
 type Spreader {
   level: Level,
   is_call: Bool,
-  texts_have_regions: Bool,
   slots: List<Node> = [],
   variables: Map<Text, Node> = Map(),
 }
 
-fn Spreader.region(edit self, edit unifier: Unifier, content: Content) -> Node {
-  region = unifier.fresh(:region(content), @level)
-  @slots.push(region)
-  region
+fn Spreader.next_slot(edit self, edit unifier: Unifier, kind: Kind) -> Node {
+  node = unifier.fresh(kind, @level)
+  @slots.push(node)
+  node
 }
 
-fn Spreader.spread_all(edit self, edit unifier: Unifier, types: [Type]) -> List<Node> {
-  types.map(written => @spread(edit unifier, written))
+fn Spreader.spread_all(edit self, edit unifier: Unifier, types: [Skeleton]) -> List<Node> {
+  types.map(skeleton => @spread(edit unifier, skeleton))
 }
 
-fn Spreader.spread(edit self, edit unifier: Unifier, written: Type) -> Node {
-  match written {
-    :named(_, "Text") if @texts_have_regions => unifier.boxed(@region(edit unifier, :texts), [])
-    :named(at, "Cue") if @texts_have_regions =>
-      unifier.boxed(@region(edit unifier, :cues), [@spread(edit unifier, :named(at, "Text"))])
-    :named(_, "Cue") => unifier.boxed(@region(edit unifier, :cues), [])
-
+fn Spreader.spread(edit self, edit unifier: Unifier, skeleton: Skeleton) -> Node {
+  match skeleton {
     // A function can't look inside a value whose type is a variable, so there it's just a word.
-    :named(_, name) if @is_call and is_type_variable(name) => {
+    :variable(name) if @is_call => {
       unknown = unifier.fresh(:unknown, @level)
       @variables.get_or_insert(name, unknown)
     }
-    :named(_, _) | :tuple([]) => unifier.fresh(:word, @level)
-    :list(item) => unifier.boxed(@region(edit unifier, :lists), [@spread(edit unifier, item)])
-    :tuple(parts) => unifier.boxed(@region(edit unifier, :tuples), @spread_all(edit unifier, parts))
-    :function(parameters, result) => {
-      region = @region(edit unifier, :closures)
-      effect = unifier.fresh(:effect, @level)
-      @slots.push(effect)
-      unifier.boxed(region, [effect] + @spread_all(edit unifier, parameters + [result]))
-    }
+    :word(_) | :variable(_) => unifier.fresh(:word, @level)
+    :boxed(content, parts) =>
+      unifier.boxed(@next_slot(edit unifier, :region(content)), @spread_all(edit unifier, parts))
+    :effect => @next_slot(edit unifier, :effect)
   }
 }
 
@@ -74,10 +59,10 @@ fn Spreader.spread(edit self, edit unifier: Unifier, written: Type) -> Node {
 pub fn Scheme.instantiate(
   self,
   edit unifier: Unifier,
-  signature: [Type],
+  signature: [Skeleton],
   level: Level,
 ) -> Instance {
-  var spreader = Spreader { level, is_call: level > 0, texts_have_regions: @texts_have_regions }
+  var spreader = Spreader { level, is_call: level > 0 }
   types = spreader.spread_all(edit unifier, signature)
   slots = spreader.slots
   for (slot, earlier) in @same { unifier.unify(slots[earlier], slots[slot]) }
@@ -86,7 +71,7 @@ pub fn Scheme.instantiate(
     unifier.unify(slots[slot], unifier.fresh(:region(:mixed), level))
   }
 
-  Instance { types, slots, texts_have_regions: @texts_have_regions }
+  Instance { types, slots }
 }
 
 // Reads a function's scheme from its slots, once its body has been unified with them. `touched`
@@ -94,7 +79,7 @@ pub fn Scheme.instantiate(
 pub fn generalize(edit unifier: Unifier, own: Instance, touched: [Node], filled: [Node]) -> Scheme {
   slots = own.slots
   house_captured_regions(edit unifier, slots, filled)
-  var scheme = Scheme { texts_have_regions: own.texts_have_regions }, slot_of = Map<Node, Slot>()
+  var scheme = Scheme {}, slot_of = Map<Node, Slot>()
   for slot, node in slots {
     first = slot_of.get_or_insert(unifier.root(node), slot)
     if first != slot { scheme.same.push((slot, first)) }
@@ -141,44 +126,53 @@ fn slots_reached(edit unifier: Unifier, starts: [Node], slot_of: Map<Node, Slot>
   starts.flat_map(start => unifier.explore(start, 0)).filter_map(node => slot_of.get(node)).sorted()
 }
 
-// Writes signatures with their regions, numbering the slots as a Spreader does.
+// Writes signatures with their regions. `names` has each slot's name so far.
 type Writer { scheme: read Scheme, names: List<Text> = [] }
 
+// Names the next slot, and returns it.
 fn Writer.next_slot(edit self, letter: Str) -> Slot {
-  slot = @scheme.same.first_where(pair => pair.0 == @names.size)?.1 else @names.size
-  @names.push("{letter}{slot + 1}")
+  slot = @names.size
+  first = @scheme.same.first_where(pair => pair.0 == slot)?.1 else slot
+  @names.push("{letter}{first + 1}")
   slot
 }
 
-fn Writer.types(edit self, types: [Type]) -> List<Text> {
-  types.map(written => @type_text(written))
+fn Writer.types(edit self, types: [Skeleton]) -> List<Text> {
+  types.map(skeleton => @type_text(skeleton))
 }
 
-fn Writer.type_text(edit self, written: Type) -> Text {
-  if written is :tuple([]) { return "()" }
-  if written is :named(_, name)
-      and name != "Cue"
-      and not (name == "Text" and @scheme.texts_have_regions) {
-    return name
-  }
-
-  region = @next_slot("p") + 1
-  match written {
-    :named(at, "Cue") if @scheme.texts_have_regions =>
-      "Cue({@type_text(:named(at, "Text"))})@p{region}"
-    :named(_, name) => "{name}@p{region}"
-    :list(item) => "[{@type_text(item)}]@p{region}"
-    :tuple(parts) => "({@types(parts).join(", ")})@p{region}"
-    :function(parameters, result) => {
-      effect = @next_slot("e") + 1
-      "(fn({@types(parameters).join(", ")}) -e{effect}-> {@type_text(result)})@p{region}"
+fn Writer.type_text(edit self, skeleton: Skeleton) -> Text {
+  match skeleton {
+    :word(name) | :variable(name) => name
+    :boxed(content, parts) => {
+      slot = @next_slot("p")
+      inside = @types(parts)
+      boxed_text(content, inside, @names[slot])
     }
+    :effect => {
+      slot = @next_slot("e")
+      @names[slot]
+    }
+  }
+}
+
+fn boxed_text(content: Content, parts: [Text], region: Str) -> Text {
+  match content {
+    :texts => "Text@{region}"
+    :cues => if parts is [name] { "Cue({name})@{region}" } else { "Cue@{region}" }
+    :lists => "[{parts[0]}]@{region}"
+    :tuples => "({parts.join(", ")})@{region}"
+    :closures => {
+      (effect, parameters, result) = (parts[0], parts[1..parts.size - 1], parts[parts.size - 1])
+      "(fn({parameters.join(", ")}) -{effect}-> {result})@{region}"
+    }
+    :mixed => panic("only inference mixes a region")
   }
 }
 
 // Describes a function, as in "fn rest([a]@p1) -> [a]@p1 touches {p1}". The regions that it's
 // passed go in angle brackets after its name.
-pub fn Scheme.describe(self, name: Str, signature: [Type]) -> Text {
+pub fn Scheme.describe(self, name: Str, signature: [Skeleton]) -> Text {
   var writer = Writer { scheme: self }
   var types = writer.types(signature)
   result = types.pop() else panic("a signature has a result")

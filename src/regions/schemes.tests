@@ -1,8 +1,12 @@
+import ../checker
+import ../lower
 import ../parser
 
 // The slots are p1 and p2 for the list, p3 and e4 for the closure, and p5 for its result.
-fn signature() -> List<Type> {
-  parser.parse(`fn f(cues: [Cue], x: a) -> fn(Int) -> [a] {}`).functions[0].signature()
+fn signature() -> List<Skeleton> {
+  written = parser.parse(`fn f(cues: [Cue], x: a) -> fn(Int) -> [a] { f(cues, x) }`)
+  program = lower.lower(written, checker.check(written))
+  skeletons.of_signature(program, program.functions[0])
 }
 
 test "a scheme is read back from its instance" {

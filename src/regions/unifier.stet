@@ -19,8 +19,8 @@ pub table Content | description: Str {
 
 // An effect's parts are the regions and effects that it includes. A boxed type's first part is its
 // region. After that, a list has its item's type, a tuple has its fields' types, a cue has its
-// name's if texts have regions, and a closure has the effect of calling it, its parameters' types
-// and its result's.
+// name's if the program joins texts, and a closure has the effect of calling it, its parameters'
+// types and its result's.
 pub type Kind = unknown | word | boxed | region(Content) | effect
 
 type Entry { kind: Kind, parts: List<Node>, parent: Node, level: Level, last_search: Int = 0 }
