@@ -186,7 +186,7 @@ fn rehearse(file: SourceFile, program: Code, show: Size, options: Rehearse) -> u
 
   claim before report.write_schedule(listed, names, _) {
     any machine.rehearse returned run {
-      run.outcome is :finished(schedule) and listed == schedule and names == run.effects
+      run.outcome is :finished(schedule) and listed == schedule and names == run.names
     }
   }
 
@@ -200,7 +200,7 @@ fn rehearse(file: SourceFile, program: Code, show: Size, options: Rehearse) -> u
   match run.outcome {
     :finished(schedule) => {
       io.with_stdout(add => {
-        if not options.summary { report.write_schedule(schedule, run.effects, add) }
+        if not options.summary { report.write_schedule(schedule, run.names, add) }
         add(report.breakdown(program, run.meter, file.lines))
         add("\n{report.totals(name, schedule, run.meter.peak)}\n")
       })
@@ -261,7 +261,7 @@ fn script_show(file: SourceFile, program: Code, show: Size, site: Rig, options: 
       asked == show
         and run.outcome is :finished(schedule)
         and scripted == schedule
-        and names == run.effects
+        and names == run.names
         and 8 * run.meter.peak <= (options.memory?.bytes else site.memory?.bytes else (1 << 30))
     }
   }
@@ -274,7 +274,7 @@ fn script_show(file: SourceFile, program: Code, show: Size, site: Rig, options: 
   box_bytes = (options.memory else site.memory else usual_size).bytes
   run = machine.rehearse(program, show, box_bytes / word_bytes)
   match run.outcome {
-    :finished(schedule) => print_script(file, program, schedule, run.effects, site, options.pull)
+    :finished(schedule) => print_script(file, program, schedule, run.names, site, options.pull)
     :out_of_memory(at) => {
       file.complain(ran_out(at, program.routines[show].name, box_bytes))
       exit_too_big
@@ -290,24 +290,24 @@ fn print_script(
   file: SourceFile,
   program: Code,
   schedule: [Firing],
-  effects: [Text],
+  names: [Text],
   site: Rig,
   is_pull: Bool,
 ) -> u8 {
   // Nothing is written but a plan that the rig can fire.
-  claim before script.plan(planned, texts, passed) {
-    planned == schedule and texts == effects and identical(passed, site)
+  claim before script.plan(planned, planned_names, passed) {
+    planned == schedule and planned_names == names and identical(passed, site)
   }
 
   claim before io.with_stdout(_) { script.plan returned _ }
-  claim before sheets.write_script(written, names, _) {
-    names == effects and any script.plan returned rows { written == rows }
+  claim before sheets.write_script(written, written_names, _) {
+    written_names == names and any script.plan returned rows { written == rows }
   }
 
   claim if succeeds { (result == 0) == (script.plan returned _) }
 
-  rows = script.plan(schedule, effects, site) catch refusal {
-    refusals.explain(refusal, schedule, effects, program, mistake => {
+  rows = script.plan(schedule, names, site) catch refusal {
+    refusals.explain(refusal, schedule, names, program, mistake => {
       io.print_error(source.describe_briefly(mistake, file.name, file.text, file.lines))
     })
 
@@ -315,9 +315,9 @@ fn print_script(
   }
 
   io.with_stdout(add => if is_pull {
-    sheets.write_pull_list(schedule, effects, site, add)
+    sheets.write_pull_list(schedule, names, site, add)
   } else {
-    sheets.write_script(rows, effects, add)
+    sheets.write_script(rows, names, add)
   })
 
   0

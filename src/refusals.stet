@@ -9,11 +9,11 @@ import ./source { Mistake }
 pub fn explain(
   refusal: Refusal,
   schedule: [Firing],
-  effects: [Text],
+  names: [Text],
   program: Code,
   complain: fn(Mistake),
 ) {
-  shells_needed = script.uses_by_effect(schedule, effects.size)
+  shells_needed = script.uses_by_effect(schedule, names.size)
   var pins_needed = Map<Int, Int>()
   for cue in schedule { pins_needed.increment(cue.channel) }
 
@@ -38,7 +38,7 @@ pub fn explain(
     cue = row.cue
     complain(Mistake {
       at: program.places[cue.fired_by],
-      message: "\"{effects[cue.effect]}\" on channel {cue.channel} at {report.clock(cue.time)} {reason}",
+      message: "\"{names[cue.effect]}\" on channel {cue.channel} at {report.clock(cue.time)} {reason}",
     })
   }
 }

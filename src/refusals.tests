@@ -9,8 +9,8 @@ fn messages(text: Str, site: Str) -> List<Text> {
   run = machine.rehearse(program, 0, 1000)
   :finished(schedule) = run.outcome else panic("it didn't finish")
   var found = List<Text>()
-  _ = script.plan(schedule, run.effects, parsed) catch refusal {
-    explain(refusal, schedule, run.effects, program, mistake => {
+  _ = script.plan(schedule, run.names, parsed) catch refusal {
+    explain(refusal, schedule, run.names, program, mistake => {
       found.push("{Lines.new(text).position(mistake.at).line}: {mistake.message}")
     })
 

@@ -12,11 +12,11 @@ pub fn clock(time: Int) -> Text {
 }
 
 // Passes `add` a line at a time, since a schedule can have millions.
-pub fn write_schedule<E>(schedule: [Firing], effects: [Text], add: fn([u8]) fails E) {
+pub fn write_schedule<E>(schedule: [Firing], names: [Text], add: fn([u8]) fails E) {
   if schedule.is_empty() { return }
   add("      time  channel  effect\n")
   for cue in schedule {
-    add("{clock(cue.time).pad_start(10)}  {"{cue.channel}".pad_start(7)}  {effects[cue.effect]}\n")
+    add("{clock(cue.time).pad_start(10)}  {"{cue.channel}".pad_start(7)}  {names[cue.effect]}\n")
   }
 
   add("\n")

@@ -57,10 +57,10 @@ spec fn keeps_every_gap(rows: [Row], rig: Rig) -> Bool {
   }
 }
 
-spec fn has_every_shell(rows: [Row], effects: [Effect?]) -> Bool {
-  (every row in rows { effects.get(row.cue.effect) is some(some(_)) })
-    and every effect in 0..effects.size {
-      if effects[effect]?.stock is some(stock) {
+spec fn has_every_shell(rows: [Row], declared: [Effect?]) -> Bool {
+  (every row in rows { declared.get(row.cue.effect) is some(some(_)) })
+    and every effect in 0..declared.size {
+      if declared[effect]?.stock is some(stock) {
         rows.count(row => row.cue.effect == effect) <= stock
       }
     }
@@ -70,38 +70,38 @@ spec fn fits_the_clock(rows: [Row]) -> Bool {
   every row in rows { 0 <= row.ignite < 1 << 63 }
 }
 
-spec fn can_fire(rows: [Row], effects: [Effect?], rig: Rig) -> Bool {
+spec fn can_fire(rows: [Row], declared: [Effect?], rig: Rig) -> Bool {
   has_every_pin(rows, rig)
     and keeps_every_gap(rows, rig)
-    and has_every_shell(rows, effects)
+    and has_every_shell(rows, declared)
     and fits_the_clock(rows)
 }
 
-// What the rig says of each of a schedule's effects. A cue's effect is an index into these.
-fn declared_effects(texts: [Text], rig: Rig) -> List<Effect?> {
-  texts.map(name => rig.effects.get(name))
+// What the rig declares for each of a schedule's names. A cue's effect is an index into these.
+fn declared_effects(names: [Text], rig: Rig) -> List<Effect?> {
+  names.map(name => rig.effects.get(name))
 }
 
 // When a cue ignites, counted from the start of the show. Unlike a row's time, this always fits.
-fn show_ignition(cue: Firing, effects: [Effect?]) -> Int {
-  cue.time - (effects[cue.effect]?.lift else 0)
+fn show_ignition(cue: Firing, declared: [Effect?]) -> Int {
+  cue.time - (declared[cue.effect]?.lift else 0)
 }
 
 // The rows that a schedule needs, whether or not the rig can fire them.
-fn draft(schedule: [Firing], effects: [Effect?], preroll: Amount) -> List<Row> {
+fn draft(schedule: [Firing], declared: [Effect?], preroll: Amount) -> List<Row> {
   claim is_permutation(result.map(row => row.cue), schedule)
-  claim every row in result { row.ignite == preroll + show_ignition(row.cue, effects) }
+  claim every row in result { row.ignite == preroll + show_ignition(row.cue, declared) }
 
   claim is_in_order(result) and takes_pins_in_turn(result) and shares_no_pin(result)
 
   // The sort is stable, so ties stay in the schedule's order.
   var cues = copy schedule
-  cues.sort_by_int(cue => show_ignition(cue, effects))
+  cues.sort_by_int(cue => show_ignition(cue, declared))
 
   var rows = List<Row>(), pins_taken = Map<Int, Int>()
   for index, cue in cues {
     invariant rows.map(row => row.cue) == cues[..index]
-    invariant every row in rows { row.ignite == preroll + show_ignition(row.cue, effects) }
+    invariant every row in rows { row.ignite == preroll + show_ignition(row.cue, declared) }
 
     invariant every channel: Int {
       (pins_taken.get(channel) else 0) == rows.count(row => row.cue.channel == channel)
@@ -110,7 +110,7 @@ fn draft(schedule: [Firing], effects: [Effect?], preroll: Amount) -> List<Row> {
     invariant every row in rows { row.pin <= (pins_taken.get(row.cue.channel) else 0) }
     invariant is_in_order(rows) and takes_pins_in_turn(rows) and shares_no_pin(rows)
 
-    ignite = i128(preroll) + show_ignition(cue, effects)
+    ignite = i128(preroll) + show_ignition(cue, declared)
     prove every i in 0..index { rows[i].cue == cues[i] }
     prove every i in 0..index { rows[i].ignite <= ignite }
 
@@ -124,16 +124,16 @@ fn draft(schedule: [Firing], effects: [Effect?], preroll: Amount) -> List<Row> {
 
 fn Refusal.note(edit self, problem: Problem, row: Row) { _ = @problems.get_or_insert(problem, row) }
 
-fn find_problems(rows: [Row], effects: [Effect?], rig: Rig) -> Refusal {
+fn find_problems(rows: [Row], declared: [Effect?], rig: Rig) -> Refusal {
   proved require is_in_order(rows)
-  claim result.problems.is_empty() == can_fire(rows, effects, rig)
+  claim result.problems.is_empty() == can_fire(rows, declared, rig)
 
   var found = Refusal { problems: Map() }
   var latest_row = Map<Int, Size>()  // by channel
-  var used = List.filled(effects.size, 0)
+  var used = List.filled(declared.size, 0)
   for index, row in rows {
-    invariant used.size == effects.size
-    invariant every effect in 0..effects.size {
+    invariant used.size == declared.size
+    invariant every effect in 0..declared.size {
       used[effect] == rows[..index].count(each => each.cue.effect == effect)
     }
 
@@ -146,7 +146,7 @@ fn find_problems(rows: [Row], effects: [Effect?], rig: Rig) -> Refusal {
         or (latest_row.get(rows[i].cue.channel) is some(latest) and i <= latest)
     }
 
-    invariant found.problems.is_empty() == can_fire(rows[..index], effects, rig)
+    invariant found.problems.is_empty() == can_fire(rows[..index], declared, rig)
 
     (channel, effect) = (row.cue.channel, row.cue.effect)
     if rig.channel(channel) is some(range) {
@@ -162,8 +162,8 @@ fn find_problems(rows: [Row], effects: [Effect?], rig: Rig) -> Refusal {
     }
 
     used[effect] += 1
-    if effects[effect] is none { found.note(:undeclared_effect(effect), row) }
-    if effects[effect]?.stock is some(stock) and used[effect] > stock {
+    if declared[effect] is none { found.note(:undeclared_effect(effect), row) }
+    if declared[effect]?.stock is some(stock) and used[effect] > stock {
       found.note(:out_of_stock(effect, stock), row)
     }
 
@@ -174,13 +174,13 @@ fn find_problems(rows: [Row], effects: [Effect?], rig: Rig) -> Refusal {
   found
 }
 
-// Fails with a Refusal if the rig can't fire the schedule. `texts` are its effects' names.
-pub fn plan(schedule: [Firing], texts: [Text], rig: Rig) -> List<Row> {
+// Fails with a Refusal if the rig can't fire the schedule. A cue's effect is an index into `names`.
+pub fn plan(schedule: [Firing], names: [Text], rig: Rig) -> List<Row> {
   // Every cue is there just once, and is seen on time.
   claim if succeeds { is_permutation(result.map(row => row.cue), schedule) }
   claim if succeeds {
     every row in result {
-      rig.effects.get(texts[row.cue.effect]) is some(effect)
+      rig.effects.get(names[row.cue.effect]) is some(effect)
         and row.ignite + effect.lift == rig.preroll + row.cue.time
     }
   }
@@ -190,34 +190,34 @@ pub fn plan(schedule: [Firing], texts: [Text], rig: Rig) -> List<Row> {
   }
 
   claim if succeeds {
-    can_fire(result, texts.map(name => rig.effects.get(name)), rig)
+    can_fire(result, names.map(name => rig.effects.get(name)), rig)
   }
 
   // Nothing is refused that the rig could fire.
   claim if fails {
-    any draft(cues, effects, preroll) returned rows {
+    any draft(cues, declared, preroll) returned rows {
       cues == schedule
-        and effects == texts.map(name => rig.effects.get(name))
+        and declared == names.map(name => rig.effects.get(name))
         and preroll == rig.preroll
-        and not can_fire(rows, effects, rig)
+        and not can_fire(rows, declared, rig)
     }
   }
 
-  effects = declared_effects(texts, rig)
-  rows = draft(schedule, effects, rig.preroll)
-  refusal = find_problems(rows, effects, rig)
+  declared = declared_effects(names, rig)
+  rows = draft(schedule, declared, rig.preroll)
+  refusal = find_problems(rows, declared, rig)
   if not refusal.problems.is_empty() { fail refusal }
   rows
 }
 
 // Counts the cues of each of a schedule's effects.
-pub fn uses_by_effect(schedule: [Firing], text_count: Size) -> List<Int> {
-  claim result.size == text_count
-  claim every effect in 0..text_count {
+pub fn uses_by_effect(schedule: [Firing], name_count: Size) -> List<Int> {
+  claim result.size == name_count
+  claim every effect in 0..name_count {
     result[effect] == schedule.count(cue => cue.effect == effect)
   }
 
-  var uses = List.filled(text_count, 0)
+  var uses = List.filled(name_count, 0)
   for cue in schedule { uses[cue.effect] += 1 }
   uses
 }

@@ -4,16 +4,16 @@ import ./rig { Rig }
 import ./script { Row }
 
 // Passes `add` a line at a time, since a script can have millions.
-pub fn write_script<E>(rows: [Row], texts: [Text], add: fn([u8]) fails E) {
+pub fn write_script<E>(rows: [Row], names: [Text], add: fn([u8]) fails E) {
   add("ignite,channel,pin,effect,seen\n")
   for row in rows {
-    add("{row.ignite},{row.cue.channel},{row.pin},\"{texts[row.cue.effect]}\",{row.cue.time}\n")
+    add("{row.ignite},{row.cue.channel},{row.pin},\"{names[row.cue.effect]}\",{row.cue.time}\n")
   }
 }
 
-pub fn write_pull_list<E>(schedule: [Firing], texts: [Text], rig: Rig, add: fn([u8]) fails E) {
+pub fn write_pull_list<E>(schedule: [Firing], names: [Text], rig: Rig, add: fn([u8]) fails E) {
   var uses = Map<Text, Int>()
-  for index, count in script.uses_by_effect(schedule, texts.size) { uses[texts[index]] = count }
+  for index, count in script.uses_by_effect(schedule, names.size) { uses[names[index]] = count }
 
   add("effect,used,left\n")
   for name, effect in rig.effects {

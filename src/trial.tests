@@ -32,7 +32,7 @@ pub fn run_of(text: Str, name: Str? = none, box_bytes: Size = 1 << 30) -> Run {
 // Each cue's time, channel and name. The show has to have finished.
 pub fn Run.cues(self) -> List<(Int, Int, Text)> {
   :finished(schedule) = @rehearsal.outcome else panic("the box stopped")
-  schedule.map(cue => (cue.time, cue.channel, copy @rehearsal.effects[cue.effect]))
+  schedule.map(cue => (cue.time, cue.channel, copy @rehearsal.names[cue.effect]))
 }
 
 // The show has to have finished.
@@ -71,10 +71,10 @@ pub fn checked_run(text: Str, max_steps: Size? = none, max_text_bytes: Size? = n
   run = rehearse(program, show, memory.max_words)
   :finished(schedule) = run.outcome else panic("the box stopped: {run.outcome}")
   expect expected == schedule.map(cue => {
-    (cue.time, cue.channel, run.effects[cue.effect], program.places[cue.fired_by])
+    (cue.time, cue.channel, run.names[cue.effect], program.places[cue.fired_by])
   })
 
-  expect run.effects.sorted() == Set.of(expected.map(cue => copy cue.2)).keys().sorted()
+  expect run.names.sorted() == Set.of(expected.map(cue => copy cue.2)).keys().sorted()
 
   // Everything was given back, and the peak is the very smallest box that the show fits in.
   expect run.meter.total == 0

@@ -6,15 +6,15 @@ import ./memory { Memory }
 import ./meter { Meter, Words }
 import ./texts { Texts }
 
-// `effect` is an index into the rehearsal's effects, and `time` is in milliseconds. A schedule can
+// `effect` is an index into the rehearsal's names, and `time` is in milliseconds. A schedule can
 // have millions of these, so the effect and the instruction that fired it share a word.
 pub data Firing { time: Int, channel: Int, effect: u32, fired_by: Label }
 
 pub type Outcome = finished(schedule: List<Firing>) | out_of_memory(at: Size) | faulted(Mistake)
 
 // The meter has an account for each of the code's regions, and then for each routine's frames.
-// `effects` has the name of each effect in the schedule, just once.
-pub data Rehearsal { outcome: Outcome, meter: Meter, effects: List<Text> = [] }
+// `names` has the name of each effect in the schedule, just once.
+pub data Rehearsal { outcome: Outcome, meter: Meter, names: List<Text> = [] }
 
 table Fault        | message: Str {
   overflow         | "this number doesn't fit in 64 bits"
@@ -83,7 +83,7 @@ pub fn rehearse(
   claim (result.outcome is :out_of_memory(_)) == has_asked_for_more_than(limit)
   claim (result.outcome is :finished(_)) == (Machine.run returned _)
   claim if result.outcome is :finished(schedule) { schedule.map(cue => cue.time).is_sorted() }
-  claim are_all_different(result.effects)
+  claim are_all_different(result.names)
 
   var machine = Machine {
     memory: Memory.new(program.regions.size, program.routines.size, limit),
@@ -120,7 +120,7 @@ pub fn rehearse(
   Rehearsal {
     outcome: :finished(machine.fired),
     meter: machine.memory.meter,
-    effects: machine.effects.into_list(),
+    names: machine.effects.into_list(),
   }
 }
 

@@ -219,7 +219,7 @@ test "a loop that fires forever is stopped at its `fire`, though it fits in the 
 test "a show is stopped at the `fire` whose joined name the schedule has no room for" {
   text = `show s { fire "written" on 1 at 0s; for c in ["a", "b", "a", "c", "b"] { fire c + "é" on 1 at 0s } }`
   program = compiler.compile(text)
-  expect rehearse(program, 0, 100, max_name_bytes: 9).effects == ["written", "aé", "bé", "cé"]
+  expect rehearse(program, 0, 100, max_name_bytes: 9).names == ["written", "aé", "bé", "cé"]
   expect rehearse(program, 0, 100, max_name_bytes: 8).outcome == :faulted(Mistake {
     at: 73,
     message: "this fires more than 8 bytes of different joined names",
@@ -273,7 +273,7 @@ test "a joined name outlasts its arena, and is the same effect as one that's wri
   }
 
   run = rehearse(program, 0, 100)
-  expect run.effects == ["pom pom "] and run.meter.peak == 7 + 2 + 2 + 3 + 3
+  expect run.names == ["pom pom "] and run.meter.peak == 7 + 2 + 2 + 3 + 3
   expect run.outcome == :finished([
     Firing { time: 0, channel: 0, effect: 0, fired_by: 9 },
     Firing { time: 1, channel: 1, effect: 0, fired_by: 6 },
