@@ -4,6 +4,7 @@ import io
 import ./box/code { Code, Routine }
 import ./box/machine { Firing }
 import ./box/memory { word_bytes }
+import ./box/names { are_all_different }
 import ./box/size { BoxSize, usual_size }
 import ./compiler
 import ./listing
@@ -267,7 +268,7 @@ fn script_show(file: SourceFile, program: Code, show: Size, site: Rig, options: 
   }
 
   // A rig's stock is counted by effect, so two effects with one name could use twice as much.
-  claim before print_script(_, _, _, names, _, _) { machine.are_all_different(names) }
+  claim before print_script(_, _, _, names, _, _) { are_all_different(names) }
 
   claim if succeeds and result == 0 { print_script returned 0 }
 

@@ -4,6 +4,7 @@ import ../syntax { Operator }
 import ./code { Callee, Code, Label, Register, Table }
 import ./memory { Memory }
 import ./meter { Meter, Words }
+import ./names { Names, TooManyNames, are_all_different }
 import ./texts { Texts }
 
 // `effect` is an index into the rehearsal's names, and `time` is in milliseconds. A schedule can
@@ -34,17 +35,14 @@ const most_cues_listed = 50_000_000
 const most_name_bytes_listed = 1 << 30
 
 data TooManyCues {}
-data TooManyNames {}
 
 type Machine {
   memory: Memory,
   max_cues: Size,
-  name_bytes_left: Size,
   next: Int = 0,  // the next instruction
   fired: List<Firing> = [],
-  effects: Set<Text> = Set(),  // the names that have been fired
-  known_effects: List<u32?>,   // for each of the code's texts, its place in `effects`
-  gathered: List<Int> = [],    // the words that an instruction is about to store
+  names: Names,
+  gathered: List<Int> = [],  // the words that an instruction is about to store
 }
 
 // Where a show's own frame returns to.
@@ -59,12 +57,6 @@ spec fn is_most_held(peak: Int) -> Bool {
 
 spec fn has_asked_for_more_than(limit: Int) -> Bool {
   any Meter.add(meter, _, words) returned false { meter.total + words > limit }
-}
-
-pub spec fn are_all_different(names: [Text]) -> Bool {
-  every j in 0..names.size {
-    every i in 0..j { names[i] != names[j] }
-  }
 }
 
 // Runs the show that's the given routine, on an empty box with room for `limit` words.
@@ -88,17 +80,11 @@ pub fn rehearse(
   var machine = Machine {
     memory: Memory.new(program.regions.size, program.routines.size, limit),
     max_cues,
-    name_bytes_left: max_name_bytes,
-    known_effects: List.filled(program.texts.size, none),
+    names: Names.new(program.texts.size, max_name_bytes),
   }
 
   machine.run(program, show) catch e {
-    at = if machine.memory.meter.peak == 0 {
-      program.routines[show].at
-    } else {
-      program.places[machine.next - 1]
-    }
-
+    at = machine.stopped_at(program, show)
     outcome: Outcome = match e {
       memory.Full(_) => :out_of_memory(at)
       Fault(fault) => :faulted(Mistake { at, message: fault.message })
@@ -120,8 +106,20 @@ pub fn rehearse(
   Rehearsal {
     outcome: :finished(machine.fired),
     meter: machine.memory.meter,
-    names: machine.effects.into_list(),
+    names: machine.names.into_list(),
   }
+}
+
+// The place in the source that a stopped run's message points at. If the show's own frame didn't
+// fit, no instruction has begun, and so it's the show's name.
+fn Machine.stopped_at(self, program: Code, show: Size) -> Size {
+  has_begun = @next > 0
+  if has_begun { program.places[@next - 1] } else { program.routines[show].at }
+}
+
+// A method would borrow the whole machine, whose other fields change while texts are read.
+inline fn texts_of(program: Code, held: Memory) -> Texts {
+  Texts { written: program.texts, memory: held }
 }
 
 inline fn Machine.get(self, register: Register) -> Int { @memory.get(register) }
@@ -154,7 +152,7 @@ fn Machine.run(edit self, program: Code, show: Size) {
       :move(target, from) => @set(target, @get(from))
       :arithmetic(target, operator, a, b) => @set(target, calculate(operator, @get(a), @get(b)))
       :compare_texts(target, wants_equal, a, b) => {
-        are_equal = Texts { written: program.texts, memory: @memory }.are_equal(@get(a), @get(b))
+        are_equal = texts_of(program, @memory).are_equal(@get(a), @get(b))
         @set(target, Int(are_equal == wants_equal))
       }
       :start_count(counter, from, to) => {
@@ -174,7 +172,7 @@ fn Machine.run(edit self, program: Code, show: Size) {
         @set(target, @memory.allocate(@get(handle), @gathered))
       }
       :join(target, handle, a, b) => {
-        Texts { written: program.texts, memory: @memory }.join(@get(a), @get(b), edit @gathered)
+        texts_of(program, @memory).join(@get(a), @get(b), edit @gathered)
         @set(target, @memory.allocate(@get(handle), @gathered))
       }
       :load(target, address, index) => @set(target, @memory.read(@get(address) + index))
@@ -211,8 +209,7 @@ fn Machine.look_up(edit self, program: Code, table: Table) -> Label {
     var word = @get(column.register)
     for field in column.fields { word = @memory.read(word + field) }
     if column.is_text {
-      word = Texts { written: program.texts, memory: @memory }.key_word(word, table)
-        else return table.otherwise
+      word = texts_of(program, @memory).key_word(word, table) else return table.otherwise
     }
 
     @gathered.push(word)
@@ -253,38 +250,8 @@ fn Machine.fire(edit self, program: Code, cue: Int) {
   if time < 0 { fail Fault.negative_time }
   if channel < 0 { fail Fault.negative_channel }
   if @fired.size >= @max_cues { fail TooManyCues {} }
-  effect = if name < program.texts.size {
-    @written_effect(program, name)
-  } else {
-    @joined_effect(program, name)
-  }
-
+  effect = @names.effect_of(texts_of(program, @memory), name)
   @fired.push(Firing { time, channel, effect, fired_by: u32(@next - 1) })
-}
-
-inline fn Machine.written_effect(edit self, program: Code, text: Int) -> u32 {
-  if @known_effects[text] is some(effect) { return effect }
-  effect = @list_effect(program.texts[text])
-  @known_effects[text] = effect
-  effect
-}
-
-// The schedule outlasts every arena, so it keeps its own copy of the name.
-fn Machine.joined_effect(edit self, program: Code, text: Int) -> u32 {
-  name = Texts { written: program.texts, memory: @memory }.spelled(text)
-  if @effects.position(name) is some(effect) { return u32(effect) }
-  @name_bytes_left = Size.of(@name_bytes_left - name.size) else fail TooManyNames {}
-  @list_effect(name)
-}
-
-fn Machine.list_effect(edit self, take name: Text) -> u32 {
-  // No cue that's been fired changes its name.
-  claim @effects.keys().starts_with((old @effects).keys())
-  claim @effects.keys()[result] == old name
-
-  if @effects.position(name) is some(effect) { return u32(effect) }
-  @effects.put(name)
-  u32(@effects.size - 1)
 }
 
 inline fn calculate(operator: Operator, a: Int, b: Int) -> Int {

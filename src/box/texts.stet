@@ -8,19 +8,21 @@ pub data Texts { written: [Text], memory: read Memory }
 
 fn words_for(bytes: Size) -> Size { bytes.ceil_div(word_bytes) }
 
+pub inline fn Texts.is_written(self, text: Int) -> Bool { 0 <= text < @written.size }
+
 fn Texts.size_of(self, text: Int) -> Size {
-  if @written.get(text) is some(written) { written.size } else { @memory.read(text) }
+  if @is_written(text) { @written[text].size } else { @memory.read(text) }
 }
 
 // The word that has a text's bytes from `8 * index` on.
 fn Texts.word_of(self, text: Int, index: Size) -> u64 {
-  written = @written.get(text) else return u64.wrap(@memory.read(text + 1 + index))
-  written.bytes[word_bytes * index..].first_items(word_bytes).load_le64_padded()
+  if not @is_written(text) { return u64.wrap(@memory.read(text + 1 + index)) }
+  @written[text].bytes[word_bytes * index..].first_items(word_bytes).load_le64_padded()
 }
 
 pub inline fn Texts.are_equal(self, left: Int, right: Int) -> Bool {
   // The code has each of its texts just once.
-  if left < @written.size and right < @written.size { return left == right }
+  if @is_written(left) and @is_written(right) { return left == right }
   @have_same_bytes(left, right)
 }
 
@@ -36,7 +38,7 @@ fn Texts.have_same_bytes(self, left: Int, right: Int) -> Bool {
 
 // The word that a table's keys would have for a text. It's none for a joined text that's in no key.
 pub fn Texts.key_word(self, text: Int, table: Table) -> Int? {
-  if text < @written.size { return text }
+  if @is_written(text) { return text }
   if @size_of(text) > table.longest_text { return none }  // It may be far too long to copy.
   table.texts.get(@spelled(text))
 }
