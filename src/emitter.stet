@@ -105,7 +105,7 @@ fn Emitter.add(edit self, take instruction: Instruction) {
   @output.places.push(@at)
 }
 
-// Adds a jump that `land` will aim later, and returns where it is.
+// Adds a jump that will be aimed later, and returns where it is.
 fn Emitter.add_jump(edit self, take jump: Instruction) -> Label {
   @add(jump)
   @here() - 1
@@ -277,55 +277,44 @@ fn Emitter.step(edit self, id: StepId, step: Step) {
   }
 }
 
-fn Emitter.choose(edit self, step: Step, ending: Ending) {
-  var exits = List<Label>(), can_miss = true, position = 0
-  rows = step.blocks.map(block => tables.row_of(@function, block))
-  for alike in rows.chunks_by(row => row.columns[..]) {
-    table: Size? = if tables.is_table(alike) { @add_table(alike[0].columns) } else { none }
-    for row in alike {
-      if table is some(index) { @add_row(index, row) }
-      misses = @block(step.blocks[position], ending)
-      position += 1
-      can_miss = not misses.is_empty()
-      is_end = position == step.blocks.size and not can_miss
-      if ending is not :returned and not is_end { exits.push(@add_jump(:jump(0))) }
-      for jump in misses { @land(jump) }
-    }
+// One of a choice's blocks, as it was emitted. `exit` is its jump to the end of the choice.
+data Arm { start: Label, exit: Label?, can_miss: Bool }
 
-    if table is some(index) { @output.tables[index].otherwise = @here() }
+fn Emitter.choose(edit self, step: Step, ending: Ending) {
+  rows = tables.rows_of(@function, step.blocks, @frame.values)
+  var arms = List<Arm>()
+  for alike in rows.chunks_by(row => row.columns[..]) {
+    if tables.is_table(alike) {
+      arms.append(@arms_by_table(step, alike, ending))
+    } else {
+      arms.append(alike.map(row => @arm(step, row.position, ending)))
+    }
   }
 
   @at = step.at
-  if can_miss { @add(:no_match) }
-  for jump in exits { @land(jump) }
+  if arms.last()?.can_miss else true { @add(:no_match) }
+  for jump in arms.filter_map(arm => arm.exit) { @land(jump) }
 }
 
-// Adds a jump by a new table, and returns the table's index. The jump only skips blocks that would
-// miss, and takes no register, so it can't change a schedule or add to a peak.
-fn Emitter.add_table(edit self, columns: [tables.Column]) -> Size {
-  index = @output.tables.size
-  in_frame = columns.map(column => code.Column {
-    register: @frame.values[column.value],
-    fields: column.fields,
-    is_text: column.is_text,
-  })
-
-  @output.tables.push(code.Table { columns: in_frame })
-  @add(:jump_by_table(u32(index)))
-  index
+// If the arm misses, it goes on to whatever is emitted next.
+fn Emitter.arm(edit self, step: Step, position: Size, ending: Ending) -> Arm {
+  start = @here()
+  misses = @block(step.blocks[position], ending)
+  is_end = position == step.blocks.size - 1 and misses.is_empty()
+  exit: Label? = if ending is :returned or is_end { none } else { @add_jump(:jump(0)) }
+  for jump in misses { @land(jump) }
+  Arm { start, exit, can_miss: not misses.is_empty() }
 }
 
-// Aims a row's key at the next instruction, unless an earlier row has that key.
-fn Emitter.add_row(edit self, index: Size, row: Row) {
-  here = @here()
-  edit table = @output.tables[index]
-  _ = table.rows.get_or_insert(row.key, here)
-  for position, word in row.key {
-    if not row.columns[position].is_text { continue }
-    text = @output.texts[word]
-    table.texts[text] = word
-    table.longest_text = max(table.longest_text, text.size)
-  }
+// Emits the rows' arms after a jump by a new table. The jump only skips arms that would miss, and
+// takes no register, so it can't change a schedule or add to a peak.
+fn Emitter.arms_by_table(edit self, step: Step, rows: [Row], ending: Ending) -> List<Arm> {
+  jump = @add_jump(:jump_by_table(0))
+  arms = rows.map(row => @arm(step, row.position, ending))
+  table = tables.table_of(rows, arms.map(arm => arm.start), @here(), @output.texts)
+  @output.instructions[jump] = :jump_by_table(u32(@output.tables.size))
+  @output.tables.push(table)
+  arms
 }
 
 fn Emitter.count(edit self, body: Block, from: Register, to: Register) {

@@ -46,7 +46,7 @@ pub data Column { register: Register, fields: List<Size>, is_text: Bool }
 pub data Table {
   columns: List<Column>,
   rows: Map<List<Int>, Label> = Map(),
-  otherwise: Label = 0,
+  otherwise: Label,
   texts: Map<Text, Int> = Map(),
   longest_text: Size = 0,
 }
