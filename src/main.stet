@@ -52,42 +52,60 @@ const exit_usage: u8 = 2
 const exit_too_big: u8 = 3
 const exit_output_lost: u8 = 4
 
-data SourceFile { name: Text, text: Str, lines: Lines }
+// The command can't go on, and has already said why.
+data Stopped { exit_code: FailureCode }
+type FailureCode = u8 where it > 0
 
-fn SourceFile.new(name: Str, contents: Str) -> SourceFile {
-  from contents
+data SourceFile { name: Text, text: Text, lines: Lines }
 
-  text = contents.trim_prefix("\u{feff}")  // Some editors start a file with a byte-order mark.
-  SourceFile { name, text, lines: Lines.new(text) }
+fn SourceFile.new(name: Str, take text: Text) -> SourceFile {
+  // Some editors start a file with a byte-order mark.
+  if text.strip_prefix("\u{feff}") is some(rest) { text = rest }
+  SourceFile { name, lines: Lines.new(text), text }
 }
 
 fn SourceFile.complain(self, mistake: Mistake) {
   io.print_error(source.describe(mistake, @name, @text))
 }
 
+// Reads and parses a show's file or a rig. Stops if it can't be read, or at its first mistake.
+fn load<T: Owned>(named: cli.File, parse: fn(Str) -> T fails Mistake) -> (SourceFile, T) {
+  text = io.read_text(named.path()) catch e {
+    fail Stopped { exit_code: io.report(exit_usage, "fuse: {e}") }
+  }
+
+  file = SourceFile.new(named.text(), text)
+  parsed = parse(file.text) catch mistake {
+    file.complain(mistake)
+    fail Stopped { exit_code: exit_mistake }
+  }
+
+  (file, parsed)
+}
+
 fn main() -> u8 {
   // The rehearsals get the box and the show that were asked for, and their exit code is passed on.
-  claim before rehearse_all(_, _, passed) {
+  claim before rehearse_command(_, _, passed) {
     any cli.read<Options> returned options {
       options.command is :rehearse(_, asked) and identical(passed, asked)
     }
   }
 
-  claim every rehearse_all returned code { result == code }
+  claim every rehearse_command returned code { result == code }
 
   // So does a script.
-  claim before script_chosen(_, _, passed) {
+  claim before script_command(_, _, passed) {
     any cli.read<Options> returned options {
       options.command is :script(_, asked) and identical(passed, asked)
     }
   }
 
-  claim every script_chosen returned code { result == code }
+  claim every script_command returned code { result == code }
 
   // If a rehearsal was asked for, nothing but its success exits with 0.
   claim cli.read<Options> called
   claim result != 0
-    or rehearse_all returned 0
+    or rehearse_command returned 0
     or not any cli.read<Options> returned options { options.command is :rehearse(_, _) }
 
   options = cli.read<Options>("fuse") catch e { return cli.report(e) }
@@ -95,16 +113,10 @@ fn main() -> u8 {
     :rehearse(named, _) | :script(named, _) | :explain(named) | :check(named) => named
   }
 
-  contents = io.read_text(named.path()) catch e { return io.report(exit_usage, "fuse: {e}") }
-  file = SourceFile.new(named.text(), contents)
-  program = compiler.compile(file.text) catch mistake {
-    file.complain(mistake)
-    return exit_mistake
-  }
-
+  (file, program) = load(named, compiler.compile) catch stopped { return stopped.exit_code }
   match options.command {
-    :rehearse(_, choices) => rehearse_all(file, program, choices)
-    :script(_, choices) => script_chosen(file, program, choices)
+    :rehearse(_, choices) => rehearse_command(file, program, choices)
+    :script(_, choices) => script_command(file, program, choices)
     :explain(_) => {
       io.write_stdout(listing.listing(program, file.lines))
       0
@@ -115,12 +127,30 @@ fn main() -> u8 {
   }
 }
 
-spec fn is_asked_for(routine: Routine, options: Rehearse) -> Bool {
-  routine.kind is :show and (options.show is none or options.show == routine.name)
+spec fn is_asked_for(routine: Routine, asked: Text?) -> Bool {
+  routine.kind is :show and (asked is none or asked == routine.name)
+}
+
+// The routine of the show that --show names, or without it, those of all the shows.
+fn shows_asked_for(program: Code, asked: Text?) -> List<Size> {
+  claim every show in result {
+    show < program.routines.size and is_asked_for(program.routines[show], asked)
+  }
+
+  claim every index in 0..program.routines.size {
+    if is_asked_for(program.routines[index], asked) { result.has(index) }
+  }
+
+  var shows = List<Size>()
+  for index, routine in program.routines {
+    if routine.kind is :show and (asked is none or asked == routine.name) { shows.push(index) }
+  }
+
+  shows
 }
 
 // A show that goes wrong doesn't stop the others. A mistake's exit code wins over a lack of memory.
-fn rehearse_all(file: SourceFile, program: Code, options: Rehearse) -> u8 {
+fn rehearse_command(file: SourceFile, program: Code, options: Rehearse) -> u8 {
   claim before rehearse(_, _, _, passed) { passed.memory == options.memory }
   claim if succeeds and result == 0 {
     every rehearse returned code { code == 0 }
@@ -129,23 +159,22 @@ fn rehearse_all(file: SourceFile, program: Code, options: Rehearse) -> u8 {
   // No show that was asked for is skipped.
   claim if succeeds {
     every index in 0..program.routines.size {
-      if is_asked_for(program.routines[index], options) { rehearse(show: index) returned _ }
+      if is_asked_for(program.routines[index], options.show) { rehearse(show: index) returned _ }
     }
   }
+
+  shows = shows_asked_for(program, options.show)
+  if shows.is_empty() { return report_no_show(options.show) }
 
   var codes = List<u8>()
-  for index, routine in program.routines {
+  for position, show in shows {
     invariant every rehearse returned code { codes.has(code) }
+    invariant every earlier in 0..position { rehearse(show: shows[earlier]) returned _ }
 
-    if routine.kind is not :show or (options.show is some(name) and name != routine.name) {
-      continue
-    }
-
-    if not codes.is_empty() { io.write_stdout("\n") }
-    codes.push(rehearse(file, program, index, options))
+    if position > 0 { io.write_stdout("\n") }
+    codes.push(rehearse(file, program, show, options))
   }
 
-  if codes.is_empty() { return report_no_show(options.show) }
   codes.filter(code => code != 0).min() else 0
 }
 
@@ -222,104 +251,99 @@ fn rehearse(file: SourceFile, program: Code, show: Size, options: Rehearse) -> u
   }
 }
 
-// Chooses the one show that's to be scripted, and reads its rig.
-fn script_chosen(file: SourceFile, program: Code, options: Script) -> u8 {
-  claim before script_show(_, _, show, site, passed) {
-    identical(passed, options)
-      and program.routines[show].kind is :show
-      and (options.show is none or options.show == program.routines[show].name)
-      and any rig.parse returned parsed { identical(site, parsed) }
+// Prints one show's script or pull list, unless a step on the way stops it.
+fn script_command(file: SourceFile, program: Code, options: Script) -> u8 {
+  claim before machine.rehearse(_, show, _, _, _) {
+    is_asked_for(program.routines[show], options.show)
   }
 
-  claim if succeeds and result == 0 { script_show returned 0 }
-
-  var shows = List<Size>()
-  for index, routine in program.routines {
-    if routine.kind is :show and (options.show is none or options.show == routine.name) {
-      shows.push(index)
-    }
-  }
-
-  if shows.is_empty() { return report_no_show(options.show) }
-  if shows.size > 1 {
-    return io.report(exit_usage, "fuse: this file has several shows, so choose one with --show")
-  }
-
-  contents = io.read_text(options.rig.path()) catch e { return io.report(exit_usage, "fuse: {e}") }
-  rig_file = SourceFile.new(options.rig.text(), contents)
-  site = rig.parse(rig_file.text) catch mistake {
-    rig_file.complain(mistake)
-    return exit_mistake
-  }
-
-  script_show(file, program, shows[0], site, options)
-}
-
-fn script_show(file: SourceFile, program: Code, show: Size, site: Rig, options: Script) -> u8 {
-  // What's scripted is the schedule of a run that fit in the box: --memory's, or else the rig's.
-  claim before print_script(_, _, scripted, names, passed, _) {
-    identical(passed, site) and any machine.rehearse(_, asked, _, _, _) returned run {
-      asked == show
-        and run.outcome is :finished(schedule)
-        and scripted == schedule
-        and names == run.names
-        and 8 * run.meter.peak <= (options.memory?.bytes else site.memory?.bytes else (1 << 30))
-    }
+  // What's planned is the schedule of the show that was asked for, on the rig that was read. Its
+  // run fit in the box: --memory's, or else the rig's.
+  claim before script.plan(planned, names, site) {
+    (any rig.parse returned parsed { identical(site, parsed) })
+      and any machine.rehearse(_, show, _, _, _) returned run {
+        is_asked_for(program.routines[show], options.show)
+          and run.outcome is :finished(schedule)
+          and planned == schedule
+          and names == run.names
+          and 8 * run.meter.peak <= (options.memory?.bytes else site.memory?.bytes else (1 << 30))
+      }
   }
 
   // A rig's stock is counted by effect, so two effects with one name could use twice as much.
-  claim before print_script(_, _, _, names, _, _) { are_all_different(names) }
+  claim before script.plan(_, names, _) { are_all_different(names) }
 
-  claim if succeeds and result == 0 { print_script returned 0 }
+  // Nothing is written but a plan that the rig can fire.
+  claim before io.with_stdout(_) { script.plan returned _ }
+  claim before sheets.write_script(written, written_names, _) {
+    any script.plan(_, names, _) returned rows { written == rows and written_names == names }
+  }
 
-  box_bytes = (options.memory else site.memory else usual_size).bytes
+  claim if succeeds { (result == 0) == (script.plan returned _) }
+
+  {
+    show = choose_show(program, options.show)
+    (_, site) = load(options.rig, rig.parse)
+    box_size = options.memory else site.memory else usual_size
+    (schedule, names) = rehearse_quietly(file, program, show, box_size.bytes)
+    rows = plan_or_refuse(file, program, schedule, names, site)
+    io.with_stdout(add => if options.pull {
+      sheets.write_pull_list(schedule, names, site, add)
+    } else {
+      sheets.write_script(rows, names, add)
+    })
+  } catch Stopped(stopped) {
+    return stopped.exit_code
+  }
+
+  0
+}
+
+// Stops unless just one show was asked for.
+fn choose_show(program: Code, asked: Text?) -> Size {
+  exit_code = match shows_asked_for(program, asked) {
+    [show] => return show
+    [] => report_no_show(asked)
+    else => io.report(exit_usage, "fuse: this file has several shows, so choose one with --show")
+  }
+
+  fail Stopped { exit_code }
+}
+
+// Returns a show's schedule and its names, with no report. Stops if the show doesn't finish.
+fn rehearse_quietly(
+  file: SourceFile,
+  program: Code,
+  show: Size,
+  box_bytes: Size,
+) -> (List<Firing>, List<Text>) {
   run = machine.rehearse(program, show, box_bytes / word_bytes)
-  match run.outcome {
-    :finished(schedule) => print_script(file, program, schedule, run.names, site, options.pull)
+  match take run.outcome {
+    :finished(schedule) => (schedule, run.names)
     :out_of_memory(at) => {
       file.complain(ran_out(at, program.routines[show].name, box_bytes))
-      exit_too_big
+      fail Stopped { exit_code: exit_too_big }
     }
     :faulted(mistake) => {
       file.complain(mistake)
-      exit_mistake
+      fail Stopped { exit_code: exit_mistake }
     }
   }
 }
 
-fn print_script(
+// Returns a script's rows. If the rig can't fire them, it tells each problem and stops.
+fn plan_or_refuse(
   file: SourceFile,
   program: Code,
   schedule: [Firing],
   names: [Text],
   site: Rig,
-  is_pull: Bool,
-) -> u8 {
-  // Nothing is written but a plan that the rig can fire.
-  claim before script.plan(planned, planned_names, passed) {
-    planned == schedule and planned_names == names and identical(passed, site)
-  }
-
-  claim before io.with_stdout(_) { script.plan returned _ }
-  claim before sheets.write_script(written, written_names, _) {
-    written_names == names and any script.plan returned rows { written == rows }
-  }
-
-  claim if succeeds { (result == 0) == (script.plan returned _) }
-
-  rows = script.plan(schedule, names, site) catch refusal {
+) -> List<script.Row> {
+  script.plan(schedule, names, site) catch refusal {
     refusals.explain(refusal, schedule, names, program, mistake => {
       io.print_error(source.describe_briefly(mistake, file.name, file.text, file.lines))
     })
 
-    return exit_mistake
+    fail Stopped { exit_code: exit_mistake }
   }
-
-  io.with_stdout(add => if is_pull {
-    sheets.write_pull_list(schedule, names, site, add)
-  } else {
-    sheets.write_script(rows, names, add)
-  })
-
-  0
 }
