@@ -3,8 +3,9 @@
 import server/scenarios { CommandResult, run_command }
 
 pub const opener: Str = embed "../shows/opener.fuse"
+pub const sample_rig: Str = embed "../shows/lake.rig"
 
-// A rig that can fire the opener.
+// A smaller rig that can fire the opener.
 pub const lake = `
   # The lake site.
   preroll 3s

@@ -2,7 +2,7 @@
 import server/scenarios { CommandResult, run_command }
 import ../compiler
 import ../generator
-import ../main { complaint, lake, opener, run_script, with_files }
+import ../main { complaint, lake, opener, run_script, sample_rig, with_files }
 import ../plain
 import ../recount
 import ../trial
@@ -117,7 +117,6 @@ test "a random show's script has the plain interpreter's cues, in a box of its p
 }
 
 const finale: Str = embed "../../shows/finale.fuse"
-const sample_rig: Str = embed "../../shows/lake.rig"
 
 test "the sample rig can fire the sample finale" with scenarios {
   with_files(finale, sample_rig, () => {
