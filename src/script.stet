@@ -108,6 +108,8 @@ fn draft(schedule: [Firing], declared: [Effect?], preroll: Amount) -> List<Row> 
     }
 
     invariant every row in rows { row.pin <= (pins_taken.get(row.cue.channel) else 0) }
+
+    // What is claimed of the whole script holds for its rows so far.
     invariant is_in_order(rows) and takes_pins_in_turn(rows) and shares_no_pin(rows)
 
     ignite = i128(preroll) + show_ignition(cue, declared)
